@@ -1,0 +1,159 @@
+// A body of water that leaves in the order it entered. Every pipe holds one, and so does the tank.
+
+// A time, in minutes since the model started.
+pub type Minute = Size
+
+// Neighboring liters that the pump delivered in the same minute. Their age counts from then.
+pub data Parcel { liters: Size, pumped_at: Minute } where liters > 0
+
+// The first parcel is at the outlet.
+pub type Water { parcels: Deque<Parcel> = Deque(), pub readonly liters: Size = 0 }
+  claim @liters == one_by_one(@parcels.items()).size
+
+// Lists when each single liter was pumped, starting at the outlet.
+pub spec fn Water.each_liter(self) -> [Int] { one_by_one(@parcels.items()) }
+
+spec fn one_by_one(parcels: [Parcel]) -> [Int] {
+  parcels.flat_map(parcel => repeated(parcel.pumped_at, parcel.liters))
+}
+
+spec fn repeated(time: Int, count: Int) -> [Int] {
+  claim result.size == max(count, 0)
+  claim every i in 0..result.size { result[i] == time }
+
+  if count <= 0 { [] } else { repeated(time, count - 1) + [time] }
+}
+
+proof fn splits(time: Int, a: Size, b: Size) {
+  claim repeated(time, a + b) == repeated(time, a) + repeated(time, b)
+}
+
+proof fn starts_with(parcels: [Parcel]) {
+  require parcels.size > 0
+  claim one_by_one(parcels)
+    == repeated(parcels[0].pumped_at, parcels[0].liters) + one_by_one(parcels[1..])
+}
+
+proof fn ends_with(parcels: [Parcel]) {
+  require parcels.size > 0
+
+  spec last = parcels.size - 1
+  claim one_by_one(parcels)
+    == one_by_one(parcels[..last]) + repeated(parcels[last].pumped_at, parcels[last].liters)
+}
+
+pub fn Water.empty() -> Water {
+  claim result.liters == 0
+
+  Water {}
+}
+
+// Returns water that has just been pumped.
+pub fn Water.fresh(liters: Size, now: Minute) -> Water {
+  claim result.liters == liters
+  claim every pumped_at in result.each_liter() { pumped_at == now }
+
+  var water = Water {}
+  if liters > 0 { water.add(Parcel { liters, pumped_at: now }) }
+  water
+}
+
+fn Water.add(edit self, parcel: Parcel) {
+  claim @liters == old @liters + parcel.liters
+  claim @each_liter() == (old self).each_liter() + repeated(parcel.pumped_at, parcel.liters)
+
+  @liters += parcel.liters
+  spec before = @parcels.items()
+  if @parcels.last() is some(last) and last.pumped_at == parcel.pumped_at {
+    proof ends_with(before)
+    proof splits(last.pumped_at, last.liters, parcel.liters)
+    @parcels.set(@parcels.size - 1, Parcel { ..last, liters: last.liters + parcel.liters })
+    prove @parcels.items()[..before.size - 1] == before[..before.size - 1]
+  } else {
+    @parcels.push_back(parcel)
+    prove @parcels.items()[..before.size] == before
+  }
+
+  proof ends_with(@parcels.items())
+}
+
+// Removes the parcel at the outlet, or as much of it as `most` allows.
+fn Water.remove_first(edit self, most: Size) -> Parcel {
+  require most > 0 and @liters > 0
+  claim result.liters <= most and @liters == old @liters - result.liters
+  claim (old self).each_liter() == repeated(result.pumped_at, result.liters) + @each_liter()
+
+  first = @parcels[0]
+  liters = min(first.liters, most)
+  @liters -= liters
+  spec before = @parcels.items()
+  proof starts_with(before)
+  if liters == first.liters {
+    @parcels.pop_front()
+  } else {
+    @parcels.set(0, Parcel { ..first, liters: first.liters - liters })
+    proof splits(first.pumped_at, liters, first.liters - liters)
+    proof starts_with(@parcels.items())
+    prove @parcels.items()[1..] == before[1..]
+  }
+
+  Parcel { liters, pumped_at: first.pumped_at }
+}
+
+// Adds water at the inlet, behind all that's there.
+pub fn Water.pour(edit self, entering: Water) {
+  claim @liters == old @liters + entering.liters
+  claim @each_liter() == (old self).each_liter() + entering.each_liter()
+
+  spec parcels = entering.parcels.items()
+  for at in 0..entering.parcels.size {
+    invariant @each_liter() == (old self).each_liter() + one_by_one(parcels[..at])
+
+    proof ends_with(parcels[..at + 1])
+    @add(entering.parcels[at])
+  }
+}
+
+// Removes water at the outlet, and returns it.
+pub fn Water.draw(edit self, liters: Size) -> Water {
+  require liters <= @liters
+  claim result.liters == liters and @liters == old @liters - liters
+  claim (old self).each_liter() == result.each_liter() + @each_liter()
+
+  var drawn = Water {}
+  while drawn.liters < liters { drawn.add(@remove_first(liters - drawn.liters)) }
+  drawn
+}
+
+// Pushes water into a full pipe, and returns what that pushes out of the other end.
+pub fn Water.pass(edit self, entering: Water) -> Water {
+  claim result.liters == entering.liters and @liters == old @liters
+  claim (old self).each_liter() + entering.each_liter() == result.each_liter() + @each_liter()
+
+  @pour(entering)
+  @draw(entering.liters)
+}
+
+// Returns when the oldest liter was pumped, or none if there's no water.
+pub fn Water.oldest(self) -> Minute? {
+  claim (result is none) == (@liters == 0)
+  claim if result is some(time) {
+    @each_liter().has(time) and every pumped_at in @each_liter() { time <= pumped_at }
+  }
+
+  var oldest: Minute? = none
+  spec parcels = @parcels.items()
+  for at in 0..@parcels.size {
+    invariant (oldest is none) == (at == 0)
+    invariant if oldest is some(time) {
+      one_by_one(parcels[..at]).has(time)
+        and every other in one_by_one(parcels[..at]) { time <= other }
+    }
+
+    proof ends_with(parcels[..at + 1])
+    pumped_at = @parcels[at].pumped_at
+    oldest = min(pumped_at, oldest else pumped_at)
+  }
+
+  oldest
+}
