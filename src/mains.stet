@@ -1,0 +1,172 @@
+// A tree of full pipes, and how water moves through it. It knows nothing of homes or hydrants.
+import ./water { Water }
+
+// A place where pipes meet: the tank, or the far end of the pipe with this index.
+pub type Junction = tank | end_of(Size)
+
+pub data Pipe {
+  feeder: Junction,
+  water: Water,
+  // How many liters have come out of its far end since it was laid.
+  passed: Size = 0,
+}
+
+pub type Mains { pub readonly pipes: List<Pipe> = [] }
+  // A pipe comes after the one that feeds it, so there are no loops.
+  claim is_tree(@pipes)
+
+pub spec fn is_tree(pipes: [Pipe]) -> Bool {
+  every at in 0..pipes.size {
+    if pipes[at].feeder is :end_of(feeder) { feeder < at }
+  }
+}
+
+// All that's drawn beyond a junction, through the pipes from index `from` on that start there.
+pub spec fn drawn_through(pipes: [Pipe], draws: [Size], junction: Junction, from: Int) -> Int {
+  decreases pipes.size - from
+  claim result >= 0
+
+  if not (0 <= from < pipes.size and from < draws.size) { return 0 }
+  others = drawn_through(pipes, draws, junction, from + 1)
+  if pipes[from].feeder != junction { return others }
+  others + draws[from] + drawn_through(pipes, draws, :end_of(from), from + 1)
+}
+
+// All that's drawn at the far end of a pipe, or anywhere past it.
+pub spec fn drawn_beyond(pipes: [Pipe], draws: [Size], at: Size) -> Int {
+  (draws.get(at) else 0) + drawn_through(pipes, draws, :end_of(at), at + 1)
+}
+
+pub fn Mains.new() -> Mains { Mains {} }
+
+pub fn Mains.liters(self) -> Int { @pipes.sum(pipe => pipe.water.liters) }
+
+// Returns how many liters have to go through each pipe to meet the draws.
+fn Mains.flows(self, draws: [Size]) -> List<Size> {
+  require draws.size == @pipes.size
+  claim result.size == @pipes.size
+  claim every at in 0..@pipes.size { result[at] == drawn_beyond(@pipes, draws, at) }
+
+  var flows = copy draws
+  for at in reverse 0..@pipes.size {
+    invariant flows.size == @pipes.size
+    invariant every other in 0..@pipes.size {
+      flows[other]
+        == draws[other] + drawn_through(@pipes, draws, :end_of(other), max(at, other + 1))
+    }
+
+    if @pipes[at].feeder is :end_of(feeder) { flows[feeder] += flows[at] }
+  }
+
+  flows
+}
+
+// Draws `draws[i]` liters at the far end of each pipe i, and returns what comes out at each.
+// `inflow` is the water from the tank that takes its place.
+pub fn Mains.advance(edit self, take inflow: Water, draws: [Size]) -> List<Water> {
+  require draws.size == @pipes.size and inflow.liters == draws.sum()
+  claim result.size == draws.size and @pipes.size == draws.size
+  claim every at in 0..draws.size { result[at].liters == draws[at] }
+  claim every at in 0..draws.size {
+    has_advanced(old @pipes[at], @pipes[at], drawn_beyond(old @pipes, draws, at))
+  }
+
+  claim @liters() == (old self).liters()
+
+  flows = @flows(draws)
+
+  // What has come out of each pipe so far, less what has gone on into the pipes that it feeds.
+  var outflows = List<Water>()
+  for at in 0..@pipes.size {
+    invariant outflows.size == at and @pipes.size == draws.size
+    invariant every done in 0..at {
+      outflows[done].liters == draws[done] + drawn_through(old @pipes, draws, :end_of(done), at)
+    }
+
+    invariant every done in 0..at { has_advanced(old @pipes[done], @pipes[done], flows[done]) }
+    invariant every later in at..draws.size { identical(@pipes[later], old @pipes[later]) }
+
+    entering = match @pipes[at].feeder {
+      :tank => inflow.draw(flows[at])
+      :end_of(feeder) => outflows[feeder].draw(flows[at])
+    }
+
+    outflows.push(@pipes[at].pass(entering))
+  }
+
+  outflows
+}
+
+// The pipe is as full as it was, and the water that it held has moved on by just `liters`.
+pub spec fn has_advanced(before: Pipe, after: Pipe, liters: Int) -> Bool {
+  after.feeder == before.feeder
+    and after.water.liters == before.water.liters
+    and after.passed == before.passed + liters
+    and every i in 0..before.water.liters - liters {
+      after.water.each_liter().get(i) == before.water.each_liter().get(i + liters)
+    }
+}
+
+fn Pipe.pass(edit self, entering: Water) -> Water {
+  claim result.liters == entering.liters and has_advanced(old self, self, entering.liters)
+
+  @passed += entering.liters
+  @water.pass(entering)
+}
+
+// Adds an empty pipe, for `widen` to fill.
+pub fn Mains.lay(edit self, feeder: Junction) {
+  require if feeder is :end_of(at) { at < @pipes.size }
+  claim @pipes.size == old @pipes.size + 1 and @liters() == (old self).liters()
+
+  @pipes.push(Pipe { feeder, water: Water.empty() })
+}
+
+// Makes a pipe hold more. It draws the extra water from its feeder, and `inflow` replaces that.
+pub fn Mains.widen(edit self, at: Size, take inflow: Water) {
+  require at < @pipes.size
+  claim @pipes.size == old @pipes.size and @liters() == (old self).liters() + inflow.liters
+
+  var extra = inflow
+  if @pipes[at].feeder is :end_of(feeder) {
+    var draws = List.filled(@pipes.size, Size(0))
+    draws[feeder] = extra.liters
+    extra = @advance(extra, draws)[feeder]
+  }
+
+  @pipes[at].water.pour(extra)
+}
+
+// Makes a pipe hold less, and returns the water that's drained from its far end.
+pub fn Mains.narrow(edit self, at: Size, liters: Size) -> Water {
+  require at < @pipes.size and liters <= @pipes[at].water.liters
+  claim @pipes.size == old @pipes.size and @liters() == (old self).liters() - result.liters
+
+  @pipes[at].water.draw(liters)
+}
+
+pub fn Mains.is_dead_end(self, at: Size) -> Bool { @pipes.all(pipe => pipe.feeder != :end_of(at)) }
+
+// Removes a dead end, and returns the water that it held. Later pipes move down by one index.
+pub fn Mains.dig_up(edit self, at: Size) -> Water {
+  require at < @pipes.size and @is_dead_end(at)
+  claim @pipes.size == old @pipes.size - 1 and @liters() == (old self).liters() - result.liters
+
+  removed = @pipes.remove(at)
+  for edit pipe in @pipes {
+    if pipe.feeder is :end_of(feeder) and feeder > at { pipe.feeder = :end_of(feeder - 1) }
+  }
+
+  removed.water
+}
+
+// Lists the pipes that lead to a junction, from there back to the tank.
+pub fn Mains.route_to(self, junction: Junction) -> List<Size> {
+  var route = List<Size>(), next = junction
+  while next is :end_of(at) {
+    route.push(at)
+    next = @pipes[at].feeder
+  }
+
+  route
+}
