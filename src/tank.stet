@@ -1,0 +1,64 @@
+// The storage tank, and the pump that refills it between two levels.
+import ./water { Minute, Water }
+
+pub const pump_liters_per_minute = 600
+
+pub type Percent = Int where 0 <= it <= 100
+
+// The pump starts when the tank falls to `start`, and stops when it reaches `stop`.
+pub data Levels { start: Percent, stop: Percent } where start < stop
+
+pub type Tank {
+  pub readonly capacity: Size,
+  pub readonly levels: Levels,
+  pub readonly water: Water,
+  pub readonly is_pumping: Bool = false,
+}
+  // The tank never overflows.
+  claim @water.liters <= @capacity
+
+// Returns a tank that has just been refilled.
+pub fn Tank.new(capacity: Size, levels: Levels, now: Minute) -> Tank {
+  Tank { capacity, levels, water: Water.fresh(capacity * levels.stop / 100, now) }
+}
+
+// Runs the pump for a minute if the level calls for it, and returns how many liters it added.
+pub fn Tank.refill(edit self, now: Minute) -> Size {
+  claim @water.liters == old @water.liters + result
+  claim result <= pump_liters_per_minute
+  claim if result > 0 { @water.liters * 100 <= @capacity * @levels.stop }
+
+  if @water.liters <= @capacity * @levels.start / 100 { @is_pumping = true }
+  if not @is_pumping { return 0 }
+
+  room = max(@capacity * @levels.stop / 100 - @water.liters, 0)
+  liters = min(room, pump_liters_per_minute)
+  @water.pour(Water.fresh(liters, now))
+  @is_pumping = liters < room
+  liters
+}
+
+pub fn Tank.draw(edit self, liters: Size) -> Water {
+  require liters <= @water.liters
+  claim result.liters == liters and @water.liters == old @water.liters - liters
+
+  @water.draw(liters)
+}
+
+// Pumps in some liters at once and returns as many from the outlet, which leaves the level alone.
+pub fn Tank.pump_through(edit self, liters: Size, now: Minute) -> Water {
+  claim result.liters == liters and @water.liters == old @water.liters
+
+  @water.pass(Water.fresh(liters, now))
+}
+
+pub fn Tank.set_levels(edit self, levels: Levels) { @levels = levels }
+
+// Returns how many liters had to be drained because they no longer fit.
+pub fn Tank.resize(edit self, capacity: Size) -> Size {
+  claim @capacity == capacity and @water.liters == old @water.liters - result
+
+  drained = @water.draw(max(@water.liters - capacity, 0))
+  @capacity = capacity
+  drained.liters
+}
