@@ -1,5 +1,6 @@
 // The storage tank, and the pump that refills it between two levels.
-import ./water { Minute, Water }
+import ./clock { Minute }
+import ./water { Water }
 
 pub const pump_liters_per_minute = 600
 

@@ -1,7 +1,5 @@
 // A body of water that leaves in the order it entered. Every pipe holds one, and so does the tank.
-
-// A time, in minutes since the model started.
-pub type Minute = Size
+import ./clock { Minute }
 
 // Neighboring liters that the pump delivered in the same minute. Their age counts from then.
 pub data Parcel { liters: Size, pumped_at: Minute } where liters > 0
