@@ -1,0 +1,56 @@
+// What has come out at the end of one street. Only water from its taps can flag it.
+import ./clock { Minute, day }
+import ./history { History }
+import ./water { Water }
+
+// Water that's older than this is stale. Ages are in minutes.
+pub const stale_age = 7 * day
+
+pub type Record {
+  // The age of the oldest liter in the latest minute when the taps ran.
+  pub readonly tap_age: Size? = none,
+  // The age of the oldest liter that the taps have ever given.
+  pub readonly oldest_age: Size? = none,
+  pub readonly flushed_liters: Size = 0,
+  pub readonly history: History = History.new(),
+}
+
+pub fn Record.new() -> Record { Record {} }
+
+pub fn Record.is_flagged(self) -> Bool { @tap_age is some(age) and age > stale_age }
+
+pub fn Record.note_taps(edit self, water: Water, now: Minute) {
+  claim if water.liters == 0 { identical(self, old self) }
+  claim if water.liters > 0 {
+    @is_flagged() == any pumped_at in water.each_liter() { now - pumped_at > 7 * 24 * 60 }
+  }
+
+  // The oldest age is that of a real liter, and no liter was older.
+  claim every pumped_at in water.each_liter() {
+    @oldest_age is some(age) and now - pumped_at <= age
+  }
+
+  claim if old @oldest_age is some(before) { @oldest_age is some(age) and before <= age }
+  claim @oldest_age == old @oldest_age
+    or (@oldest_age is some(age) and water.each_liter().has(now - age))
+  claim @flushed_liters == old @flushed_liters
+
+  pumped_at = water.oldest() else return
+  age: Size = now - pumped_at
+  @tap_age = age
+  @oldest_age = max(age, @oldest_age else age)
+  @history.note_age(age)
+}
+
+pub fn Record.note_hydrant(edit self, water: Water) {
+  claim @flushed_liters == old @flushed_liters + water.liters
+  claim @is_flagged() == (old self).is_flagged() and @oldest_age == old @oldest_age
+
+  @flushed_liters += water.liters
+  @history.note_flushed(water.liters)
+}
+
+// Once nobody draws from a street, no water reaches its taps, so there's nothing to flag.
+pub fn Record.note_taps_unused(edit self) { @tap_age = none }
+
+pub fn Record.end_period(edit self) { @history.end_period() }
