@@ -37,9 +37,15 @@ pub spec fn drawn_beyond(pipes: [Pipe], draws: [Size], at: Size) -> Int {
   (draws.get(at) else 0) + drawn_through(pipes, draws, :end_of(at), at + 1)
 }
 
+pub spec fn Mains.held(self) -> Int { @pipes.sum(pipe => pipe.water.liters) }
+
 pub fn Mains.new() -> Mains { Mains {} }
 
-pub fn Mains.liters(self) -> Int { @pipes.sum(pipe => pipe.water.liters) }
+pub fn Mains.liters(self) -> Int {
+  claim result == @held()
+
+  @pipes.sum(pipe => pipe.water.liters)
+}
 
 // Returns how many liters have to go through each pipe to meet the draws.
 fn Mains.flows(self, draws: [Size]) -> List<Size> {
@@ -71,7 +77,7 @@ pub fn Mains.advance(edit self, take inflow: Water, draws: [Size]) -> List<Water
     has_advanced(old @pipes[at], @pipes[at], drawn_beyond(old @pipes, draws, at))
   }
 
-  claim @liters() == (old self).liters()
+  claim @held() == (old self).held()
 
   flows = @flows(draws)
 
@@ -117,7 +123,7 @@ fn Pipe.pass(edit self, entering: Water) -> Water {
 // Adds an empty pipe, for `widen` to fill.
 pub fn Mains.lay(edit self, feeder: Junction) {
   require if feeder is :end_of(at) { at < @pipes.size }
-  claim @pipes.size == old @pipes.size + 1 and @liters() == (old self).liters()
+  claim @pipes.size == old @pipes.size + 1 and @held() == (old self).held()
 
   @pipes.push(Pipe { feeder, water: Water.empty() })
 }
@@ -125,7 +131,7 @@ pub fn Mains.lay(edit self, feeder: Junction) {
 // Makes a pipe hold more. It draws the extra water from its feeder, and `inflow` replaces that.
 pub fn Mains.widen(edit self, at: Size, take inflow: Water) {
   require at < @pipes.size
-  claim @pipes.size == old @pipes.size and @liters() == (old self).liters() + inflow.liters
+  claim @pipes.size == old @pipes.size and @held() == (old self).held() + inflow.liters
 
   var extra = inflow
   if @pipes[at].feeder is :end_of(feeder) {
@@ -140,7 +146,7 @@ pub fn Mains.widen(edit self, at: Size, take inflow: Water) {
 // Makes a pipe hold less, and returns the water that's drained from its far end.
 pub fn Mains.narrow(edit self, at: Size, liters: Size) -> Water {
   require at < @pipes.size and liters <= @pipes[at].water.liters
-  claim @pipes.size == old @pipes.size and @liters() == (old self).liters() - result.liters
+  claim @pipes.size == old @pipes.size and @held() == (old self).held() - result.liters
 
   @pipes[at].water.draw(liters)
 }
@@ -150,7 +156,7 @@ pub fn Mains.is_dead_end(self, at: Size) -> Bool { @pipes.all(pipe => pipe.feede
 // Removes a dead end, and returns the water that it held. Later pipes move down by one index.
 pub fn Mains.dig_up(edit self, at: Size) -> Water {
   require at < @pipes.size and @is_dead_end(at)
-  claim @pipes.size == old @pipes.size - 1 and @liters() == (old self).liters() - result.liters
+  claim @pipes.size == old @pipes.size - 1 and @held() == (old self).held() - result.liters
 
   removed = @pipes.remove(at)
   for edit pipe in @pipes {

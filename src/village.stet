@@ -1,0 +1,92 @@
+// The whole model: the tank, the mains and the streets, with a ledger of every liter.
+import ./clock { Minute }
+import ./demand { Draws }
+import ./grid { Direction, Place }
+import ./history { History, period_minutes }
+import ./mains { Junction, Mains }
+import ./street { Plan, Street }
+import ./tank { Levels, Tank }
+
+// Liters since the model started.
+pub data Ledger {
+  // This includes the first filling of the tank and of each pipe.
+  pumped: Size,
+  used: Size = 0,
+  // What homes asked for and didn't get. It isn't water, so it's no part of the balance.
+  unmet: Size = 0,
+}
+
+// Street i's water is in pipe i of the mains.
+pub type Village {
+  pub readonly now: Minute = 0,
+  pub readonly tank: Tank,
+  pub readonly mains: Mains = Mains.new(),
+  pub readonly streets: List<Street> = [],
+  pub readonly ledger: Ledger,
+  // The age of the water that left the tank.
+  pub readonly tank_history: History = History.new(),
+  streets_laid: Size = 0,
+}
+  claim @streets.size == @mains.pipes.size
+  // Every liter is accounted for.
+  claim @ledger.pumped == @tank.water.liters + @mains.held() + @ledger.used
+
+// Returns a village that has only its tank.
+pub fn Village.new(tank_capacity: Size, levels: Levels) -> Village {
+  tank = Tank.new(tank_capacity, levels, 0)
+  Village { ledger: Ledger { pumped: tank.water.liters }, tank }
+}
+
+// Runs the model for one minute.
+pub fn Village.step(edit self) {
+  now = @now
+  @ledger.pumped += @tank.refill(now)
+
+  wanted = Draws { taps: @streets.map(street => street.taps_want(now)), hydrants: [] }
+  given = demand.ration(wanted, @tank.water.liters)
+  inflow = @tank.draw(given.taps.sum())
+  if inflow.oldest() is some(pumped_at) { @tank_history.note_age(now - pumped_at) }
+
+  outflows = @mains.advance(inflow, given.taps)
+  for at, water in outflows { @streets[at].receive(water, now) }
+
+  @ledger.used += given.taps.sum()
+  @ledger.unmet += wanted.taps.sum() - given.taps.sum()
+
+  @now += 1
+  if @now % period_minutes == 0 {
+    @tank_history.end_period()
+    for edit street in @streets { street.end_period() }
+  }
+}
+
+pub fn Village.run(edit self, minutes: Size) {
+  for _ in 0..minutes { @step() }
+}
+
+pub fn Village.place_of(self, junction: Junction) -> Place {
+  match junction {
+    :tank => Place { east: 0, south: 0 }
+    :end_of(at) => @streets[at].place
+  }
+}
+
+pub fn Village.junction_at(self, place: Place) -> Junction? {
+  if place == @place_of(:tank) { return :tank }
+  :end_of(try @streets.find_where(street => street.place == place))
+}
+
+// Lays a street from a junction to the next place, and returns its index. Returns none if there's a
+// junction there already, since that would make a loop.
+pub fn Village.lay(edit self, from: Junction, direction: Direction, plan: Plan) -> Size? {
+  place = @place_of(from).next(direction)
+  if @junction_at(place) is not none { return none }
+
+  at = @streets.size
+  @streets.push(Street.new(@streets_laid, place, plan))
+  @streets_laid += 1
+  @mains.lay(from)
+  @ledger.pumped += plan.liters_held()
+  @mains.widen(at, @tank.pump_through(plan.liters_held(), @now))
+  at
+}
