@@ -55,6 +55,11 @@ pub fn Street.new(number: Size, place: Place, plan: Plan) -> Street {
   Street { name: if round == 0 { "{name}" } else { "{name} {round + 1}" }, place, plan }
 }
 
+pub fn Street.set_plan(edit self, plan: Plan) {
+  @plan = plan
+  if plan.daily_liters() == 0 { @record.note_taps_unused() }
+}
+
 pub fn Street.taps_want(self, now: Minute) -> Size { demand.liters_due(@plan.daily_liters(), now) }
 
 // Takes the water that came out of the pipe in this minute.

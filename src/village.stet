@@ -12,6 +12,8 @@ pub data Ledger {
   // This includes the first filling of the tank and of each pipe.
   pumped: Size,
   used: Size = 0,
+  // From pipes that were dug up or made smaller, and from a tank that was.
+  drained: Size = 0,
   // What homes asked for and didn't get. It isn't water, so it's no part of the balance.
   unmet: Size = 0,
 }
@@ -29,7 +31,7 @@ pub type Village {
 }
   claim @streets.size == @mains.pipes.size
   // Every liter is accounted for.
-  claim @ledger.pumped == @tank.water.liters + @mains.held() + @ledger.used
+  claim @ledger.pumped == @tank.water.liters + @mains.held() + @ledger.used + @ledger.drained
 
 // Returns a village that has only its tank.
 pub fn Village.new(tank_capacity: Size, levels: Levels) -> Village {
@@ -86,7 +88,35 @@ pub fn Village.lay(edit self, from: Junction, direction: Direction, plan: Plan) 
   @streets.push(Street.new(@streets_laid, place, plan))
   @streets_laid += 1
   @mains.lay(from)
-  @ledger.pumped += plan.liters_held()
-  @mains.widen(at, @tank.pump_through(plan.liters_held(), @now))
+  @fit_pipe(at)
   at
 }
+
+pub fn Village.set_plan(edit self, at: Size, plan: Plan) {
+  @streets[at].set_plan(plan)
+  @fit_pipe(at)
+}
+
+// Makes a street's pipe hold what its plan says. The pump makes up for a larger pipe at once, so
+// that one can be filled whatever the tank's level is.
+fn Village.fit_pipe(edit self, at: Size) {
+  extra = @streets[at].plan.liters_held() - @mains.pipes[at].water.liters
+  if extra > 0 {
+    @ledger.pumped += extra
+    @mains.widen(at, @tank.pump_through(extra, @now))
+  } else {
+    @ledger.drained += @mains.narrow(at, -extra).liters
+  }
+}
+
+// Returns false if the street feeds others, which would be cut off.
+pub fn Village.dig_up(edit self, at: Size) -> Bool {
+  if not @mains.is_dead_end(at) { return false }
+  @streets.remove(at)
+  @ledger.drained += @mains.dig_up(at).liters
+  true
+}
+
+pub fn Village.set_tank_levels(edit self, levels: Levels) { @tank.set_levels(levels) }
+
+pub fn Village.resize_tank(edit self, capacity: Size) { @ledger.drained += @tank.resize(capacity) }

@@ -43,3 +43,47 @@ test "a street can't end at the tank or at another street's end" {
   expect village.lay(:end_of(1), :down, quiet) == 3
   expect village.lay(:end_of(3), :left, quiet) is none
 }
+
+test "a narrower pipe freshens a dead end for good, for one draining" {
+  var village = with_dead_end(quiet)
+  village.run(2 * week)
+  village.set_plan(1, Plan { ..quiet, diameter: :mm50 })
+  expect village.ledger.drained == 3534 - 393 and village.streets[1].record.is_flagged()
+  village.run(2 * week)
+  expect tap_age(village, 1) < 2 * day and village.ledger.drained == 3534 - 393
+}
+
+test "lower refill levels send younger water from the tank" {
+  var high = with_dead_end(quiet)
+  high.resize_tank(200_000)
+  var low = copy high
+  high.set_tank_levels(Levels { start: 90, stop: 100 })
+  low.set_tank_levels(Levels { start: 20, stop: 30 })
+  high.run(2 * week)
+  low.run(2 * week)
+  expect tap_age(high, 0) > 4 * day and tap_age(low, 0) < 2 * day
+}
+
+test "a flag goes when the last home does, and stale water flags the street when one returns" {
+  var village = with_dead_end(quiet)
+  village.run(2 * week)
+  village.set_plan(1, Plan { homes: 0 })
+  expect not village.streets[1].record.is_flagged()
+  village.set_plan(1, quiet)
+  village.run(60)
+  expect village.streets[1].record.is_flagged()
+}
+
+test "only a dead end can be dug up, and its water is counted as drained" {
+  var village = with_dead_end(quiet)
+  expect not village.dig_up(0) and village.streets.size == 2
+  expect village.dig_up(1) and village.dig_up(0) and village.ledger.drained == 2 * 3534
+  village.run(60)
+  expect village.ledger.used == 0
+}
+
+test "a pipe that's larger than the whole tank can be filled" {
+  var village = with_dead_end(quiet)
+  village.set_plan(1, Plan { diameter: :mm300, meters: 5000 })
+  expect village.mains.pipes[1].water.liters == 353_429 and village.tank.water.liters == 20_000
+}
