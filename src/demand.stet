@@ -26,6 +26,14 @@ pub fn liters_due(daily_liters: Size, now: Minute) -> Size {
 // What's asked for or given at the far end of each street.
 pub data Draws { taps: List<Size>, hydrants: List<Size> }
 
+// Returns what each street's taps and hydrant draw together.
+pub fn Draws.by_street(self) -> List<Size> {
+  require @taps.size == @hydrants.size
+  claim result.size == @taps.size and result.sum() == @taps.sum() + @hydrants.sum()
+
+  List.filled_by(@taps.size, at => @taps[at] + @hydrants[at])
+}
+
 // Decides what can be given from `supply`. Homes come before hydrants.
 pub fn ration(wanted: Draws, supply: Size) -> Draws {
   claim is_within(result.taps, wanted.taps) and is_within(result.hydrants, wanted.hydrants)

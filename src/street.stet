@@ -1,5 +1,5 @@
 // A street: one pipe, with the homes that draw from its far end.
-import ./clock { Minute }
+import ./clock { Minute, day, hour }
 import ./demand
 import ./grid { Place }
 import ./record { Record }
@@ -16,18 +16,37 @@ pub table Diameter | millimeters: Int {
   mm300            | 300
 }
 
+// A hydrant lets water run at 1.5 meters a second, up to what its own outlet can carry.
+const hydrant_meters_per_minute = 90
+const hydrant_outlet_liters_per_minute = 1000
+
+const routine_flush_time = 9 * hour
+
+pub type Positive = Size where it > 0
+
+// A hydrant that's `flushing` shuts itself after that many minutes.
+pub type Hydrant = shut | open | flushing(Positive)
+
 // What the trainee chooses for a street.
 pub data Plan {
   diameter: Diameter = :mm150,
   meters: Size = 200,
   homes: Size = 4,
   daily_liters_per_home: Size = 400,
+  flush_minutes: Positive = 10,
+  // The days between routine flushes, or none if it's only flushed by hand.
+  flush_every: Positive? = none,
 }
 
 // Returns the liters in a pipe of this size, to the nearest one.
 fn pipe_liters(diameter: Diameter, meters: Size) -> Size {
   // 785,398 is a quarter of pi, in millionths.
   (diameter.millimeters * diameter.millimeters * meters * 785_398 + 500_000_000) / 1_000_000_000
+}
+
+// Returns the liters a minute that a hydrant can draw through a pipe of this size.
+pub fn Diameter.hydrant_flow(self) -> Size {
+  min(pipe_liters(self, hydrant_meters_per_minute), hydrant_outlet_liters_per_minute)
 }
 
 pub fn Plan.liters_held(self) -> Size { pipe_liters(@diameter, @meters) }
@@ -39,6 +58,7 @@ pub type Street {
   // Where its far end is.
   pub readonly place: Place,
   pub readonly plan: Plan,
+  pub readonly hydrant: Hydrant = :shut,
   pub readonly record: Record = Record.new(),
 }
 
@@ -62,7 +82,31 @@ pub fn Street.set_plan(edit self, plan: Plan) {
 
 pub fn Street.taps_want(self, now: Minute) -> Size { demand.liters_due(@plan.daily_liters(), now) }
 
-// Takes the water that came out of the pipe in this minute.
-pub fn Street.receive(edit self, water: Water, now: Minute) { @record.note_taps(water, now) }
+pub fn Street.set_hydrant(edit self, hydrant: Hydrant) { @hydrant = hydrant }
+
+pub fn Street.start_routine_flush(edit self, now: Minute) {
+  days = @plan.flush_every else return
+  if now % (days * day) == routine_flush_time and @hydrant is :shut {
+    @set_hydrant(:flushing(@plan.flush_minutes))
+  }
+}
+
+// Takes the water that came out of the pipe in this minute. The taps get the first `tap_liters` of
+// it, and the hydrant throws away the rest.
+pub fn Street.receive(edit self, take water: Water, tap_liters: Size, now: Minute) {
+  require tap_liters <= water.liters
+  claim @record.flushed_liters == old @record.flushed_liters + (old water).liters - tap_liters
+  claim if tap_liters == 0 { @record.is_flagged() == (old self).record.is_flagged() }
+  claim if tap_liters > 0 {
+    @record.is_flagged()
+      == any pumped_at in (old water).each_liter()[..tap_liters] { now - pumped_at > 7 * 24 * 60 }
+  }
+
+  @record.note_taps(water.draw(tap_liters), now)
+  @record.note_hydrant(water)
+  if @hydrant is :flushing(minutes) {
+    @set_hydrant(if minutes > 1 { :flushing(minutes - 1) } else { :shut })
+  }
+}
 
 pub fn Street.end_period(edit self) { @record.end_period() }

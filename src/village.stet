@@ -4,7 +4,7 @@ import ./demand { Draws }
 import ./grid { Direction, Place }
 import ./history { History, period_minutes }
 import ./mains { Junction, Mains }
-import ./street { Plan, Street }
+import ./street { Hydrant, Plan, Street }
 import ./tank { Levels, Tank }
 
 // Liters since the model started.
@@ -12,6 +12,7 @@ pub data Ledger {
   // This includes the first filling of the tank and of each pipe.
   pumped: Size,
   used: Size = 0,
+  flushed: Size = 0,
   // From pipes that were dug up or made smaller, and from a tank that was.
   drained: Size = 0,
   // What homes asked for and didn't get. It isn't water, so it's no part of the balance.
@@ -31,7 +32,8 @@ pub type Village {
 }
   claim @streets.size == @mains.pipes.size
   // Every liter is accounted for.
-  claim @ledger.pumped == @tank.water.liters + @mains.held() + @ledger.used + @ledger.drained
+  claim @ledger.pumped
+    == @tank.water.liters + @mains.held() + @ledger.used + @ledger.flushed + @ledger.drained
 
 // Returns a village that has only its tank.
 pub fn Village.new(tank_capacity: Size, levels: Levels) -> Village {
@@ -42,17 +44,28 @@ pub fn Village.new(tank_capacity: Size, levels: Levels) -> Village {
 // Runs the model for one minute.
 pub fn Village.step(edit self) {
   now = @now
-  @ledger.pumped += @tank.refill(now)
+  for edit street in @streets { street.start_routine_flush(now) }
+  wanted = Draws {
+    taps: @streets.map(street => street.taps_want(now)),
+    hydrants: List.filled_by(@streets.size, at => if @streets[at].hydrant is :shut {
+      0
+    } else {
+      @hydrant_flow(at)
+    }),
+  }
 
-  wanted = Draws { taps: @streets.map(street => street.taps_want(now)), hydrants: [] }
+  @ledger.pumped += @tank.refill(now)
   given = demand.ration(wanted, @tank.water.liters)
-  inflow = @tank.draw(given.taps.sum())
+  draws = given.by_street()
+  inflow = @tank.draw(draws.sum())
   if inflow.oldest() is some(pumped_at) { @tank_history.note_age(now - pumped_at) }
 
-  outflows = @mains.advance(inflow, given.taps)
-  for at, water in outflows { @streets[at].receive(water, now) }
+  for at, water in take @mains.advance(inflow, draws) {
+    @streets[at].receive(water, given.taps[at], now)
+  }
 
   @ledger.used += given.taps.sum()
+  @ledger.flushed += given.hydrants.sum()
   @ledger.unmet += wanted.taps.sum() - given.taps.sum()
 
   @now += 1
@@ -64,6 +77,17 @@ pub fn Village.step(edit self) {
 
 pub fn Village.run(edit self, minutes: Size) {
   for _ in 0..minutes { @step() }
+}
+
+// Returns the liters a minute that a street's hydrant draws, which the narrowest pipe on the way
+// from the tank decides.
+pub fn Village.hydrant_flow(self, at: Size) -> Size {
+  flows = @mains.route_to(:end_of(at)).map(pipe => @streets[pipe].plan.diameter.hydrant_flow())
+  flows.min() else panic("a street's own pipe is on its route")
+}
+
+pub fn Village.set_hydrant(edit self, at: Size, hydrant: Hydrant) {
+  @streets[at].set_hydrant(hydrant)
 }
 
 pub fn Village.place_of(self, junction: Junction) -> Place {

@@ -87,3 +87,60 @@ test "a pipe that's larger than the whole tank can be filled" {
   village.set_plan(1, Plan { diameter: :mm300, meters: 5000 })
   expect village.mains.pipes[1].water.liters == 353_429 and village.tank.water.liters == 20_000
 }
+
+// The dead end has been stale for days, and it's eight in the morning.
+fn gone_stale() -> Village {
+  var village = with_dead_end(quiet)
+  village.run(2 * week + 8 * 60)
+  village
+}
+
+test "a dead end is freshened by its own hydrant, and not by one upstream" {
+  var upstream = gone_stale(), full = gone_stale()
+  upstream.set_hydrant(0, :flushing(10))
+  full.set_hydrant(1, :flushing(4))
+  upstream.run(30)
+  full.run(30)
+  expect upstream.ledger.flushed == 10_000 and upstream.streets[1].record.is_flagged()
+  expect full.streets[1].record.flushed_liters == 4000 and tap_age(full, 1) < day
+  expect full.streets[1].hydrant is :shut and full.streets[0].record.flushed_liters == 0
+}
+
+test "a flushed dead end is stale again in about a week" {
+  var village = gone_stale()
+  village.set_hydrant(1, :flushing(10))
+  village.run(6 * day)
+  expect not village.streets[1].record.is_flagged()
+  village.run(day + 60)
+  expect village.streets[1].record.is_flagged()
+}
+
+test "old water from a hydrant doesn't flag a street with no homes" {
+  var village = with_dead_end(Plan { homes: 0 })
+  village.run(2 * week)
+  village.set_hydrant(1, :flushing(1))
+  village.run(10)
+  expect village.ledger.flushed == 1000 and village.streets[1].record.oldest_age is none
+}
+
+test "a routine flush keeps a dead end fresh, at a price" {
+  var village = with_dead_end(Plan { ..quiet, flush_every: 3, flush_minutes: 5 })
+  village.run(3 * week)
+  expect village.streets[1].record.oldest_age is some(age) and 3 * day < age < 4 * day
+  expect village.ledger.flushed == 7 * 5000
+}
+
+test "the narrowest pipe on the way limits a hydrant" {
+  var village = with_dead_end(quiet)
+  expect village.hydrant_flow(1) == 1000
+  village.set_plan(0, Plan { diameter: :mm50 })
+  expect village.hydrant_flow(1) == 177
+}
+
+test "a hydrant that's left open empties the tank, but the homes still get their water" {
+  var village = with_dead_end(quiet)
+  village.set_hydrant(1, :open)
+  village.run(day)
+  expect village.tank.water.liters == 0 and village.streets[1].hydrant is :open
+  expect village.ledger.used == 101 * 400 and village.ledger.unmet == 0
+}
