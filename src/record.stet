@@ -1,5 +1,6 @@
 // What has come out at the end of one street. Only water from its taps can flag it.
 import ./clock { Minute, day }
+import ./flush { Flush }
 import ./history { History }
 import ./water { Water }
 
@@ -12,6 +13,7 @@ pub type Record {
   // The age of the oldest liter that the taps have ever given.
   pub readonly oldest_age: Size? = none,
   pub readonly flushed_liters: Size = 0,
+  pub readonly last_flush: Flush? = none,
   pub readonly history: History = History.new(),
 }
 
@@ -40,6 +42,7 @@ pub fn Record.note_taps(edit self, water: Water, now: Minute) {
   @tap_age = age
   @oldest_age = max(age, @oldest_age else age)
   @history.note_age(age)
+  if edit @last_flush is some(flush) { flush.note_taps(age, age > stale_age, now) }
 }
 
 pub fn Record.note_hydrant(edit self, water: Water) {
@@ -48,6 +51,13 @@ pub fn Record.note_hydrant(edit self, water: Water) {
 
   @flushed_liters += water.liters
   @history.note_flushed(water.liters)
+  if edit @last_flush is some(flush) { flush.liters += water.liters }
+}
+
+pub fn Record.note_hydrant_opened(edit self) { @last_flush = Flush { age_before: @tap_age } }
+
+pub fn Record.note_hydrant_shut(edit self, now: Minute) {
+  if edit @last_flush is some(flush) { flush.outcome = :untested(now) }
 }
 
 // Once nobody draws from a street, no water reaches its taps, so there's nothing to flag.

@@ -82,12 +82,16 @@ pub fn Street.set_plan(edit self, plan: Plan) {
 
 pub fn Street.taps_want(self, now: Minute) -> Size { demand.liters_due(@plan.daily_liters(), now) }
 
-pub fn Street.set_hydrant(edit self, hydrant: Hydrant) { @hydrant = hydrant }
+pub fn Street.set_hydrant(edit self, hydrant: Hydrant, now: Minute) {
+  if @hydrant is :shut and hydrant is not :shut { @record.note_hydrant_opened() }
+  if @hydrant is not :shut and hydrant is :shut { @record.note_hydrant_shut(now) }
+  @hydrant = hydrant
+}
 
 pub fn Street.start_routine_flush(edit self, now: Minute) {
   days = @plan.flush_every else return
   if now % (days * day) == routine_flush_time and @hydrant is :shut {
-    @set_hydrant(:flushing(@plan.flush_minutes))
+    @set_hydrant(:flushing(@plan.flush_minutes), now)
   }
 }
 
@@ -105,7 +109,7 @@ pub fn Street.receive(edit self, take water: Water, tap_liters: Size, now: Minut
   @record.note_taps(water.draw(tap_liters), now)
   @record.note_hydrant(water)
   if @hydrant is :flushing(minutes) {
-    @set_hydrant(if minutes > 1 { :flushing(minutes - 1) } else { :shut })
+    @set_hydrant(if minutes > 1 { :flushing(minutes - 1) } else { :shut }, now + 1)
   }
 }
 

@@ -87,7 +87,7 @@ pub fn Village.hydrant_flow(self, at: Size) -> Size {
 }
 
 pub fn Village.set_hydrant(edit self, at: Size, hydrant: Hydrant) {
-  @streets[at].set_hydrant(hydrant)
+  @streets[at].set_hydrant(hydrant, @now)
 }
 
 pub fn Village.place_of(self, junction: Junction) -> Place {

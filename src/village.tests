@@ -1,4 +1,5 @@
 import ./clock { day, week }
+import ./flush { Flush }
 
 // A small tank and a busy main, which feeds a dead end. The main is street 0, and the dead end 1.
 fn with_dead_end(plan: Plan) -> Village {
@@ -143,4 +144,33 @@ test "a hydrant that's left open empties the tank, but the homes still get their
   village.run(day)
   expect village.tank.water.liters == 0 and village.streets[1].hydrant is :open
   expect village.ledger.used == 101 * 400 and village.ledger.unmet == 0
+}
+
+fn last_flush(village: Village) -> Flush {
+  village.streets[1].record.last_flush else panic("it hasn't been flushed")
+}
+
+test "a flush's record says what it cost, what it gained and how long that lasted" {
+  var village = gone_stale()
+  before = tap_age(village, 1)
+  village.set_hydrant(1, :open)
+  village.run(2)
+  village.set_hydrant(1, :flushing(3))
+  village.run(2)
+  expect last_flush(village) == Flush { age_before: before, liters: 4000, outcome: :running }
+  village.run(1)
+  expect last_flush(village).outcome == :untested(village.now)
+  village.run(day)
+  expect last_flush(village).outcome is :holding(age, _) and age < day
+  village.run(2 * week)
+  expect last_flush(village).outcome is :wore_off(_, lasted) and 6 * day < lasted <= 7 * day
+  expect last_flush(village).liters == 5000
+}
+
+test "a flush that's too short leaves the taps stale" {
+  var village = with_dead_end(Plan { ..quiet, meters: 400 })
+  village.run(4 * week)
+  village.set_hydrant(1, :flushing(1))
+  village.run(day)
+  expect last_flush(village).outcome is :still_stale(age) and age > 2 * week
 }

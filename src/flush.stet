@@ -1,0 +1,28 @@
+// What one flush cost, and what it did for the taps.
+import ./clock { Minute }
+
+// Ages and lengths of time are in minutes.
+pub type Outcome =
+  | running
+  // The hydrant shut at this time, and the taps haven't run since.
+  | untested(Minute)
+  // The first water at the taps had this age, and was stale.
+  | still_stale(Size)
+  // It had this age, and no stale water has arrived since the hydrant shut.
+  | holding(age: Size, shut_at: Minute)
+  // It had this age, and stale water was back after this long.
+  | wore_off(age: Size, lasted: Size)
+
+pub data Flush { age_before: Size?, liters: Size = 0, outcome: Outcome = :running }
+
+pub fn Flush.note_taps(edit self, age: Size, is_stale: Bool, now: Minute) {
+  match @outcome {
+    :untested(shut_at) => @outcome = if is_stale {
+      :still_stale(age)
+    } else {
+      :holding(age, shut_at)
+    }
+    :holding(first_age, shut_at) => if is_stale { @outcome = :wore_off(first_age, now - shut_at) }
+    :running | :still_stale(_) | :wore_off(_, _) => {}
+  }
+}
