@@ -174,3 +174,105 @@ test "a flush that's too short leaves the taps stale" {
   village.run(day)
   expect last_flush(village).outcome is :still_stale(age) and age > 2 * week
 }
+
+type Work =
+  | lay(from: u8, Direction)
+  | replan(at: u8, diameter: street.Diameter, meters: u8, homes: u8)
+  | dig_up(u8)
+  | set_hydrant(at: u8, Hydrant)
+  | resize_tank(u16)
+  | set_levels(Levels)
+  | run(u8)
+
+fn carry_out(edit village: Village, work: Work) {
+  count = village.streets.size
+  match work {
+    :lay(from, direction) => {
+      at = from % (count + 1)
+      _ = village.lay(if at == count { :tank } else { :end_of(at) }, direction, Plan {})
+    }
+    :replan(at, diameter, meters, homes) => if count > 0 {
+      village.set_plan(at % count, Plan { diameter, meters, homes })
+    }
+    :dig_up(at) => if count > 0 { _ = village.dig_up(at % count) }
+    :set_hydrant(at, hydrant) => if count > 0 { village.set_hydrant(at % count, hydrant) }
+    :resize_tank(capacity) => village.resize_tank(capacity)
+    :set_levels(levels) => village.set_tank_levels(levels)
+    :run(minutes) => village.run(minutes)
+  }
+}
+
+test "whatever is done, each pipe is full and joins neighbors, and the books agree" (
+  works: List<Work>,
+) {
+  var village = with_dead_end(quiet), flushed_by_gone_streets = 0
+  for work in works.first_items(40) {
+    flushed_before = village.streets.sum(street => street.record.flushed_liters)
+    carry_out(edit village, work)
+    flushed = village.streets.sum(street => street.record.flushed_liters)
+    if work is :dig_up(_) { flushed_by_gone_streets += flushed_before - flushed }
+    expect village.ledger.flushed == flushed + flushed_by_gone_streets
+
+    for at, pipe in village.mains.pipes {
+      street = village.streets[at]
+      expect pipe.water.liters == street.plan.liters_held()
+      expect Direction.all.any(way => village.place_of(pipe.feeder).next(way) == street.place)
+      expect village.junction_at(street.place) == :end_of(at)
+    }
+  }
+}
+
+// The model is a row of streets that keeps every liter by itself, as the minute it was pumped. It
+// shares only the daily pattern of use with the code. A 25 mm pipe's hydrant draws 44 liters a
+// minute, so the pump always keeps up.
+test "the records agree with a model of single liters" (sizes: List<(u8, u8)>, opened: List<u8>) {
+  var village = Village.new(1000, Levels { start: 40, stop: 90 })
+  plans = sizes.first_items(4)
+    .map(((meters, homes)) => Plan { diameter: :mm25, meters: Int(meters) + 5, homes: homes % 64 })
+  for at, plan in plans {
+    _ = village.lay(if at == 0 { :tank } else { :end_of(at - 1) }, :right, plan)
+  }
+
+  var tank = List.filled(900, 0), is_pumping = false
+  var pipes = plans.map(plan => List.filled(plan.liters_held(), 0))
+  var oldest = plans.map(_ => -1), flushed = plans.map(_ => 0)
+  for now in 0..120 {
+    open_at = Int(opened.get(now / 10) else 255) % 8
+    for at in 0..plans.size {
+      village.set_hydrant(at, if at == open_at { :open } else { :shut })
+    }
+
+    village.step()
+
+    is_pumping = is_pumping or tank.size <= 400
+    if is_pumping { tank.grow_by(min(600, 900 - tank.size), now) }
+    is_pumping = is_pumping and tank.size < 900
+
+    // The farthest street's share is at the front of what flows, and a street's taps come before
+    // its hydrant.
+    for at in reverse 0..plans.size {
+      tap_liters = demand.liters_due(plans[at].homes * 400, now)
+      for liter in 0..tap_liters + if at == open_at { 44 } else { 0 } {
+        var pumped_at = tank.remove(0)
+        for pipe in 0..=at {
+          pipes[pipe].push(pumped_at)
+          pumped_at = pipes[pipe].remove(0)
+        }
+
+        if liter < tap_liters {
+          oldest[at] = max(oldest[at], now - pumped_at)
+        } else {
+          flushed[at] += 1
+        }
+
+        if liter == 0 and tap_liters > 0 {
+          expect village.streets[at].record.tap_age == now - pumped_at
+        }
+      }
+    }
+  }
+
+  expect village.streets.map(street => street.record.oldest_age else -1) == oldest
+  expect village.streets.map(street => Int(street.record.flushed_liters)) == flushed
+  expect village.tank.water.liters == tank.size
+}
