@@ -155,3 +155,17 @@ pub fn Water.oldest(self) -> Minute? {
 
   oldest
 }
+
+// Cuts the water into equal lengths, and returns when the middle liter of each was pumped, starting
+// at the outlet. If there's no water, there are no samples.
+pub fn Water.samples(self, count: Size) -> List<Minute> {
+  var samples = List<Minute>(), seen = 0
+  for parcel in @parcels {
+    seen += parcel.liters
+    while samples.size < count and (2 * samples.size + 1) * @liters / (2 * count) < seen {
+      samples.push(parcel.pumped_at)
+    }
+  }
+
+  samples
+}

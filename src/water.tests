@@ -25,3 +25,9 @@ test "the oldest liter is found wherever it is" {
   expect water_of([(1, 9), (1, 4), (1, 6)]).oldest() == 4
   expect Water.empty().oldest() is none
 }
+
+test "samples are evenly spread from the outlet to the inlet" {
+  expect water_of([(30, 1), (1, 2), (9, 3)]).samples(4) == [1, 1, 1, 3]
+  expect water_of([(1, 5)]).samples(3) == [5, 5, 5]
+  expect Water.empty().samples(3).is_empty()
+}
