@@ -9,7 +9,7 @@ pub const alarm = Style { color: :numbered(196), bold: true }
 
 // Water of up to `max_age` minutes has this color. The blues and greens end where stale begins.
 pub table Band | max_age: Int    | label: Str | color: u8 {
-  new          | 2 * day         | "0-2"      | 33
+  new          | 2 * day         | "2"        | 33
   young        | 3 * day         | "3"        | 39
   middling     | 4 * day         | "4"        | 44
   aging        | 5 * day         | "5"        | 42
