@@ -1,6 +1,7 @@
 // The state of the interface, and what the trainee can do to it. It knows nothing about the screen.
 import ./grid { Direction }
 import ./mains { Junction }
+import ./setting { StreetSetting, TankSetting, Turn }
 import ./village { Village }
 
 // At each beat, the model runs for `minutes`.
@@ -15,6 +16,8 @@ pub table Speed | title: Str  | beat: Duration | minutes: Size {
 pub data App {
   village: Village,
   cursor: Junction = :tank,
+  street_setting: StreetSetting = :diameter,
+  tank_setting: TankSetting = :capacity,
   speed: Speed = :trot,
   is_paused: Bool = false,
 }
@@ -42,4 +45,20 @@ pub fn App.move_cursor(edit self, direction: Direction) {
   })
 
   if candidates.min_by(((_, distance)) => distance) is some((nearest, _)) { @cursor = nearest }
+}
+
+pub fn App.choose_setting(edit self, by: Int) {
+  match @cursor {
+    :tank =>
+      @tank_setting = TankSetting.all[(Int(@tank_setting) + by).floor_mod(TankSetting.all.size)]
+    :end_of(_) => @street_setting =
+      StreetSetting.all[(Int(@street_setting) + by).floor_mod(StreetSetting.all.size)]
+  }
+}
+
+pub fn App.turn_setting(edit self, turn: Turn) {
+  match @cursor {
+    :tank => @tank_setting.turn(edit @village, turn)
+    :end_of(at) => @street_setting.turn(edit @village, at, turn)
+  }
 }

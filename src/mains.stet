@@ -48,7 +48,7 @@ pub fn Mains.liters(self) -> Int {
 }
 
 // Returns how many liters have to go through each pipe to meet the draws.
-fn Mains.flows(self, draws: [Size]) -> List<Size> {
+pub fn Mains.flows(self, draws: [Size]) -> List<Size> {
   require draws.size == @pipes.size
   claim result.size == @pipes.size
   claim every at in 0..@pipes.size { result[at] == drawn_beyond(@pipes, draws, at) }

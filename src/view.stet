@@ -5,15 +5,26 @@ import ./app { App }
 import ./grid { Direction }
 import ./look { Band }
 import ./map
+import ./panel
 
 // This runs again after every key or timer, so change the state only inside a handler, such as
 // `if ui.is_pressed(…)` or `if ui.every(…)`.
 pub fn show(edit app: App) {
   if not app.is_paused and ui.every("clock", app.speed.beat) { app.beat() }
   header(app)
-  ui.canvas((edit frame) => map.draw(edit frame, app.village, app.cursor))
+  ui.row(height: :fill, () => {
+    ui.canvas((edit frame) => map.draw(edit frame, app.village, app.cursor))
+    panel.show(app)
+  })
+
   legend()
-  key_line([("←↑↓→", "move"), ("space", "pause"), ("q", "quit")])
+  key_line([
+    ("←↑↓→", "move"),
+    ("tab", "setting"),
+    ("-+", "change"),
+    ("space", "pause"),
+    ("q", "quit"),
+  ])
   map_keys(edit app)
   common_keys(edit app)
 }
@@ -29,6 +40,11 @@ fn map_keys(edit app: App) {
   for direction in Direction.all {
     if ui.is_pressed(arrow_key(direction)) { app.move_cursor(direction) }
   }
+
+  if ui.is_pressed(:tab) { app.choose_setting(1) }
+  if ui.is_pressed(:tab, mods: :shift) { app.choose_setting(-1) }
+  if ui.is_pressed(:char('-')) { app.turn_setting(:down) }
+  if ui.is_pressed(:char('+')) or ui.is_pressed(:char('=')) { app.turn_setting(:up) }
 }
 
 fn common_keys(edit app: App) {

@@ -79,6 +79,11 @@ pub fn Village.run(edit self, minutes: Size) {
   for _ in 0..minutes { @step() }
 }
 
+// Returns the liters that homes draw through a street's pipe in a day, including its own.
+pub fn Village.daily_use_beyond(self, at: Size) -> Size {
+  @mains.flows(@streets.map(street => street.plan.daily_liters()))[at]
+}
+
 // Returns the liters a minute that a street's hydrant draws, which the narrowest pipe on the way
 // from the tank decides.
 pub fn Village.hydrant_flow(self, at: Size) -> Size {
