@@ -2,6 +2,7 @@
 import ./grid { Direction }
 import ./mains { Junction }
 import ./setting { StreetSetting, TankSetting, Turn }
+import ./street { Plan }
 import ./village { Village }
 
 // At each beat, the model runs for `minutes`.
@@ -13,6 +14,8 @@ pub table Speed | title: Str  | beat: Duration | minutes: Size {
   race          | "1 week/s"  | 100ms          | 1008
 }
 
+pub type Dialog = start_over
+
 pub data App {
   village: Village,
   cursor: Junction = :tank,
@@ -20,6 +23,9 @@ pub data App {
   tank_setting: TankSetting = :capacity,
   speed: Speed = :trot,
   is_paused: Bool = false,
+  dialog: Dialog? = none,
+  // Why the last key was refused. It stays until the next key.
+  notice: Text = "",
 }
 
 // Starts with the cursor on the street whose taps give the oldest water.
@@ -60,5 +66,25 @@ pub fn App.turn_setting(edit self, turn: Turn) {
   match @cursor {
     :tank => @tank_setting.turn(edit @village, turn)
     :end_of(at) => @street_setting.turn(edit @village, at, turn)
+  }
+}
+
+// Lays a street from the cursor, and moves to its end, ready for the next.
+pub fn App.lay(edit self, direction: Direction) {
+  if @village.lay(@cursor, direction, Plan {}) is some(at) {
+    @cursor = :end_of(at)
+  } else {
+    @notice = "There's already a junction there. Mains can branch, but they can't form a loop."
+  }
+}
+
+// Digs up the street at the cursor, and moves back to where it started.
+pub fn App.dig_up(edit self) {
+  :end_of(at) = @cursor else return @notice.add("The tank can't be dug up.")
+  feeder = @village.mains.pipes[at].feeder
+  if @village.dig_up(at) {
+    @cursor = feeder
+  } else {
+    @notice = "{@village.streets[at].name} feeds other streets, so dig those up first."
   }
 }

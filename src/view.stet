@@ -1,25 +1,34 @@
 // What the screen shows, and what each key does.
 import extra/term_ui as ui
-import extra/tui { Key, Run }
+import extra/tui { Key, Run, Style }
 import ./app { App }
 import ./grid { Direction }
 import ./look { Band }
 import ./map
 import ./panel
+import ./sample
+
+const notice_style = Style { color: :yellow, bold: true }
 
 // This runs again after every key or timer, so change the state only inside a handler, such as
 // `if ui.is_pressed(…)` or `if ui.every(…)`.
 pub fn show(edit app: App) {
   if not app.is_paused and ui.every("clock", app.speed.beat) { app.beat() }
+  ui.intercept_keys(_ => {
+    app.notice.clear()
+    false
+  })
+
   header(app)
   ui.row(height: :fill, () => {
     ui.canvas((edit frame) => map.draw(edit frame, app.village, app.cursor))
     panel.show(app)
   })
 
-  legend()
+  if app.notice.is_empty() { legend() } else { ui.label(app.notice, style: notice_style) }
   key_line([
     ("←↑↓→", "move"),
+    ("wasd", "lay"),
     ("tab", "setting"),
     ("-+", "change"),
     ("space", "pause"),
@@ -27,6 +36,7 @@ pub fn show(edit app: App) {
   ])
   map_keys(edit app)
   common_keys(edit app)
+  if app.dialog == :start_over { start_over_dialog(edit app) }
 }
 
 table arrow_key(direction: Direction) -> Key {
@@ -36,11 +46,21 @@ table arrow_key(direction: Direction) -> Key {
   :right => :right
 }
 
+table laying_key(direction: Direction) -> Char {
+  :up    => 'w'
+  :down  => 's'
+  :left  => 'a'
+  :right => 'd'
+}
+
 fn map_keys(edit app: App) {
   for direction in Direction.all {
     if ui.is_pressed(arrow_key(direction)) { app.move_cursor(direction) }
+    if ui.is_pressed(:char(laying_key(direction))) { app.lay(direction) }
   }
 
+  if ui.is_pressed(:char('x')) { app.dig_up() }
+  if ui.is_pressed(:char('n')) { app.dialog = :start_over }
   if ui.is_pressed(:tab) { app.choose_setting(1) }
   if ui.is_pressed(:tab, mods: :shift) { app.choose_setting(-1) }
   if ui.is_pressed(:char('-')) { app.turn_setting(:down) }
@@ -52,6 +72,16 @@ fn common_keys(edit app: App) {
   if ui.is_pressed(:char('[')) { app.change_speed(-1) }
   if ui.is_pressed(:char(']')) { app.change_speed(1) }
   if ui.is_pressed(:char('q')) { ui.quit() }
+}
+
+fn start_over_dialog(edit app: App) {
+  ui.dialog("start over", "Start over?", width: :fixed(56), gap: 1, () => {
+    ui.text("This village and its report will be lost.")
+    key_line([("b", "blank sheet"), ("v", "sample village"), ("esc", "keep this one")])
+    if ui.is_pressed(:char('b')) { app = App.new(sample.blank()) }
+    if ui.is_pressed(:char('v')) { app = App.new(sample.lived_in()) }
+    if ui.is_pressed(:escape) { app.dialog = none }
+  })
 }
 
 fn header(app: App) {

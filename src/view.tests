@@ -105,3 +105,31 @@ test "the tank's levels can't cross, and it can't shrink to nothing" {
   expect shows(desk.press("-".repeat(30)), "Refill up to - 90% +")
   expect shows(desk.press("\t\t" + "-".repeat(30)), "Refill from - 0% +")
 }
+
+test "w, a, s and d sketch a branching network, and a loop is refused" {
+  var desk = one_street()
+  expect desk.press("dwa").contains("Mill Ln") and desk.app.village.streets.size == 4
+  expect desk.press("s").contains("can't form a loop") and desk.app.village.streets.size == 4
+  expect not desk.press(down).contains("can't form a loop")
+  desk.press("s")
+  expect desk.app.village.mains.pipes[4].feeder == :end_of(0)
+}
+
+test "x digs back along a dead end, and stops at a fork" {
+  var desk = one_street()
+  desk.press("ww" + down + down + "d" + left + up + up)
+  expect desk.press("xxx").contains("Church St feeds other streets")
+  expect desk.app.village.streets.map(street => street.name) == ["Church St", "Mill Ln"]
+  expect desk.press(right + "xxx").contains("The tank can't be dug up")
+  expect desk.app.village.streets.is_empty()
+}
+
+test "starting over asks first" {
+  var desk = one_street()
+  expect desk.press("n").contains("Start over?")
+  expect not desk.press("x\x1b").contains("Start over?") and desk.app.village.streets.size == 1
+  desk.press("nv")
+  expect desk.app.village.streets.size == 12
+  desk.press("nb")
+  expect desk.app.village.streets.is_empty() and desk.app.village.now == 0
+}
