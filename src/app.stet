@@ -1,8 +1,8 @@
 // The state of the interface, and what the trainee can do to it. It knows nothing about the screen.
-import ./grid { Direction }
+import ./grid { Direction, Place }
 import ./mains { Junction }
 import ./setting { StreetSetting, TankSetting, Turn }
-import ./street { Plan }
+import ./street { Hydrant, Plan }
 import ./village { Village }
 
 // At each beat, the model runs for `minutes`.
@@ -23,6 +23,9 @@ pub data App {
   tank_setting: TankSetting = :capacity,
   speed: Speed = :trot,
   is_paused: Bool = false,
+  // Where a hydrant was opened by hand. The clock crawls until it shuts, or a flush would be over
+  // before it was seen.
+  watched: Place? = none,
   dialog: Dialog? = none,
   // Why the last key was refused. It stays until the next key.
   notice: Text = "",
@@ -34,9 +37,24 @@ pub fn App.new(take village: Village) -> App {
   App { village, cursor: if worst is some(at) { :end_of(at) } else { :tank } }
 }
 
-pub fn App.beat(edit self) { @village.run(@speed.minutes) }
+pub fn App.pace(self) -> Speed {
+  if @is_watching() { :crawl } else { @speed }
+}
 
-pub fn App.change_speed(edit self, by: Int) { @speed = Speed.all.get(Int(@speed) + by) else @speed }
+fn App.is_watching(self) -> Bool {
+  place = @watched else return false
+  @village.junction_at(place) is some(:end_of(at)) and @village.streets[at].hydrant is not :shut
+}
+
+pub fn App.beat(edit self) {
+  @village.run(@pace().minutes)
+  if not @is_watching() { @watched = none }
+}
+
+pub fn App.change_speed(edit self, by: Int) {
+  @speed = Speed.all.get(Int(@pace()) + by) else return
+  @watched = none
+}
 
 // Moves the cursor to the nearest junction on that side, and prefers one that's straight ahead.
 pub fn App.move_cursor(edit self, direction: Direction) {
@@ -87,4 +105,26 @@ pub fn App.dig_up(edit self) {
   } else {
     @notice = "{@village.streets[at].name} feeds other streets, so dig those up first."
   }
+}
+
+// Opens the hydrant at the cursor for its street's flush time.
+pub fn App.flush(edit self) {
+  at = @hydrant_at_cursor() else return
+  @set_hydrant(at, :flushing(@village.streets[at].plan.flush_minutes))
+}
+
+pub fn App.open_or_shut(edit self) {
+  at = @hydrant_at_cursor() else return
+  @set_hydrant(at, if @village.streets[at].hydrant is :shut { :open } else { :shut })
+}
+
+fn App.hydrant_at_cursor(edit self) -> Size? {
+  if @cursor is :end_of(at) { return at }
+  @notice = "The tank has no hydrant. Move to a street first."
+  none
+}
+
+fn App.set_hydrant(edit self, at: Size, hydrant: Hydrant) {
+  @village.set_hydrant(at, hydrant)
+  if hydrant is not :shut { @watched = @village.streets[at].place }
 }

@@ -2,7 +2,8 @@
 import extra/term_ui as ui
 import extra/tui { Style }
 import ./app { App }
-import ./clock { day }
+import ./clock { Minute, day }
+import ./flush { Flush }
 import ./look
 import ./setting { StreetSetting, TankSetting }
 import ./tank { pump_liters_per_minute }
@@ -32,6 +33,11 @@ fn street_lines(app: App, at: Size) {
   } else {
     line("At the taps", look.days_if_any(street.record.tap_age))
   }
+
+  line(
+    if street.hydrant is :shut { "Hydrant, shut" } else { "Hydrant, OPEN" },
+    "{look.liters(app.village.hydrant_flow(at))}/min",
+  )
 }
 
 fn tank_lines(app: App) {
@@ -51,6 +57,35 @@ fn tank_lines(app: App) {
     look.days_if_any(tank.water.oldest().map(pumped_at => Size(village.now - pumped_at))),
   )
   line("Pump", if tank.is_pumping { "{look.liters(pump_liters_per_minute)}/min" } else { "off" })
+}
+
+// Says in one line what the selected street's last flush achieved.
+pub fn flush_line(app: App) {
+  :end_of(at) = app.cursor else return ui.label(
+    "The pump fills the tank with new water, which leaves in the order it came.",
+    style: look.muted,
+  )
+  street = app.village.streets[at]
+  if street.record.last_flush is some(flush) { return ui.label(describe(flush, app.village.now)) }
+
+  liters = app.village.hydrant_flow(at) * street.plan.flush_minutes
+  ui.label(
+    "Never flushed. Press f to throw away {look.liters(liters)}, and see what that buys.",
+    style: look.muted,
+  )
+}
+
+fn describe(flush: Flush, now: Minute) -> Text {
+  liters = look.liters(flush.liters)
+  change = "Last flush: {liters}. Taps {look.days_if_any(flush.age_before)} →"
+  match flush.outcome {
+    :running => "Flushing: {liters} thrown away so far."
+    :untested(_) => "Last flush: {liters}. No tap has run since."
+    :still_stale(age) => "{change} {look.days(age)}, which is stale."
+    :holding(age, shut_at) =>
+      "{change} {look.days(age)}, and not stale {look.days(now - shut_at)} later."
+    :wore_off(age, lasted) => "{change} {look.days(age)}, but stale {look.days(lasted)} later."
+  }
 }
 
 // How long the homes take to draw this much.

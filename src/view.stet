@@ -13,7 +13,7 @@ const notice_style = Style { color: :yellow, bold: true }
 // This runs again after every key or timer, so change the state only inside a handler, such as
 // `if ui.is_pressed(…)` or `if ui.every(…)`.
 pub fn show(edit app: App) {
-  if not app.is_paused and ui.every("clock", app.speed.beat) { app.beat() }
+  if not app.is_paused and ui.every("clock", app.pace().beat) { app.beat() }
   ui.intercept_keys(_ => {
     app.notice.clear()
     false
@@ -26,14 +26,16 @@ pub fn show(edit app: App) {
   })
 
   if app.notice.is_empty() { legend() } else { ui.label(app.notice, style: notice_style) }
+  panel.flush_line(app)
   key_line([
     ("←↑↓→", "move"),
-    ("wasd", "lay"),
+    ("wasd", "lay pipe"),
+    ("x", "dig up"),
     ("tab", "setting"),
-    ("-+", "change"),
-    ("space", "pause"),
-    ("q", "quit"),
+    ("-+", "change it"),
+    ("n", "start over"),
   ])
+  key_line([("f", "flush"), ("o", "open/shut"), ("space", "pause"), ("[]", "speed"), ("q", "quit")])
   map_keys(edit app)
   common_keys(edit app)
   if app.dialog == :start_over { start_over_dialog(edit app) }
@@ -59,6 +61,8 @@ fn map_keys(edit app: App) {
     if ui.is_pressed(:char(laying_key(direction))) { app.lay(direction) }
   }
 
+  if ui.is_pressed(:char('f')) { app.flush() }
+  if ui.is_pressed(:char('o')) { app.open_or_shut() }
   if ui.is_pressed(:char('x')) { app.dig_up() }
   if ui.is_pressed(:char('n')) { app.dialog = :start_over }
   if ui.is_pressed(:tab) { app.choose_setting(1) }
@@ -92,14 +96,12 @@ fn header(app: App) {
     if app.is_paused {
       ui.label("PAUSED", style: look.strong)
     } else {
-      ui.label(app.speed.title, style: look.muted)
+      ui.label(app.pace().title, style: look.muted)
     }
 
     ui.spacer()
-    ui.label(
-      "{flagged.with_noun("street", "streets")} flagged",
-      style: if flagged > 0 { look.alarm } else { look.muted },
-    )
+    if app.village.tank.water.liters == 0 { ui.label("TANK DRY", style: look.alarm) }
+    ui.label("{flagged} flagged", style: if flagged > 0 { look.alarm } else { look.muted })
   })
 }
 

@@ -55,7 +55,7 @@ test "the clock runs at the speed that it shows, and stops while paused" {
 
 test "the cursor starts on the worst street, and the arrows move it to the nearest junction" {
   var desk = Desk.new(App.new(sample.lived_in()))
-  expect desk.screen().contains("2 streets flagged") and desk.app.cursor == :end_of(9)
+  expect desk.screen().contains("2 flagged") and desk.app.cursor == :end_of(9)
   desk.press(right + down)
   expect desk.app.cursor == :end_of(9)
   desk.press(up + left)
@@ -132,4 +132,31 @@ test "starting over asks first" {
   expect desk.app.village.streets.size == 12
   desk.press("nb")
   expect desk.app.village.streets.is_empty() and desk.app.village.now == 0
+}
+
+test "a flush runs in slow motion, and then the screen follows what it bought" {
+  var desk = Desk.new(App.new(sample.lived_in()))
+  expect desk.screen().contains("Press f to throw away 10,000 L")
+  desk.press("f")
+
+  // The beat that was already due comes after 100 ms, and four slow ones follow it.
+  screen = desk.wait(1500ms)
+  expect screen.contains("3 min/s") and screen.contains("≈OPEN≈")
+  expect screen.contains("Flushing: 5,000 L thrown away so far.")
+  expect desk.wait(4s).contains("6 hours/s")
+
+  // The flush pulls in Mill Ln's water, which is far from new itself.
+  expect desk.screen().contains("Last flush: 10,000 L. Taps 16.0 d → 5.1 d")
+  expect desk.screen().contains("and not stale") and desk.screen().contains("1 flagged")
+  expect desk.wait(16s).contains("but stale 3.0 d later") and desk.screen().contains("2 flagged")
+}
+
+test "a hydrant that's opened by hand runs until it's shut, at any speed" {
+  var desk = one_street()
+  desk.press("o]]]")
+  expect desk.wait(1s).contains("TANK DRY") and desk.screen().contains("1 day/s")
+  desk.press("o")
+  flushed = desk.app.village.ledger.flushed
+  expect not desk.wait(1s).contains("TANK DRY") and desk.app.village.ledger.flushed == flushed
+  expect desk.press(left + "f").contains("The tank has no hydrant")
 }

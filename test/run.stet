@@ -29,7 +29,7 @@ fn main() {
   :started(child) = exec.start(program, options) else panic("it didn't start")
   terminal = Exec.stream(child, :input) else panic("it has no terminal")
   var screen = tui.Pane.new(80, 24, 0)
-  wait_for(terminal, edit screen, "streets flagged")
+  wait_for(terminal, edit screen, "flagged")
   terminal.add(" ".bytes)
   wait_for(terminal, edit screen, "PAUSED")
   terminal.add("q".bytes)
