@@ -7,6 +7,9 @@ pub const muted = Style { dim: true }
 pub const strong = Style { bold: true }
 pub const alarm = Style { color: :numbered(196), bold: true }
 
+// A cell that's filled from the bottom by this many eighths.
+pub const eighths = [" ", "▁", "▂", "▃", "▄", "▅", "▆", "▇", "█"]
+
 // Water of up to `max_age` minutes has this color. The blues and greens end where stale begins.
 pub table Band | max_age: Int    | label: Str | color: u8 {
   new          | 2 * day         | "2"        | 33

@@ -17,8 +17,6 @@ const label_columns = 7
 const tank_columns = 2
 const tank_rows = 1
 
-pub const eighths = [" ", "▁", "▂", "▃", "▄", "▅", "▆", "▇", "█"]
-
 table pipe_mark(diameter: Diameter, is_across: Bool) -> Str {
   :mm25 or :mm40 or :mm50    | true  => "─"
   :mm25 or :mm40 or :mm50    | false => "│"
@@ -152,7 +150,7 @@ fn draw_tank(edit frame: Frame, village: Village, is_selected: Bool, column: Int
   for layer in 0..height {
     frame.put(column - tank_columns, row + tank_rows - layer, "▕   ▏", Style {})
     pumped_at = layers.get(layer) else continue
-    fill = eighths[min(level - 8 * layer, 8)].repeat(3)
+    fill = look.eighths[min(level - 8 * layer, 8)].repeat(3)
     frame.put(column - 1, row + tank_rows - layer, fill, look.age_style(village.now - pumped_at))
   }
 

@@ -2,6 +2,7 @@
 import extra/term_ui as ui
 import extra/tui { Key, Run, Style }
 import ./app { App }
+import ./chart
 import ./grid { Direction }
 import ./look { Band }
 import ./map
@@ -26,6 +27,7 @@ pub fn show(edit app: App) {
   })
 
   if app.notice.is_empty() { legend() } else { ui.label(app.notice, style: notice_style) }
+  age_chart(app)
   panel.flush_line(app)
   key_line([
     ("←↑↓→", "move"),
@@ -102,6 +104,24 @@ fn header(app: App) {
     ui.spacer()
     if app.village.tank.water.liters == 0 { ui.label("TANK DRY", style: look.alarm) }
     ui.label("{flagged} flagged", style: if flagged > 0 { look.alarm } else { look.muted })
+  })
+}
+
+fn age_chart(app: App) {
+  village = app.village
+  ui.canvas(height: :percent(22), (edit frame) => match app.cursor {
+    :tank => chart.draw(
+      edit frame,
+      ["Oldest", "water to", "leave tank"],
+      village.tank_history,
+      village.now,
+    )
+    :end_of(at) => chart.draw(
+      edit frame,
+      ["Oldest", "water at", "its taps"],
+      village.streets[at].record.history,
+      village.now,
+    )
   })
 }
 
