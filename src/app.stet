@@ -14,10 +14,12 @@ pub table Speed | title: Str  | beat: Duration | minutes: Size {
   race          | "1 week/s"  | 100ms          | 1008
 }
 
+pub type Page = map | report
 pub type Dialog = start_over
 
 pub data App {
   village: Village,
+  page: Page = :map,
   cursor: Junction = :tank,
   street_setting: StreetSetting = :diameter,
   tank_setting: TankSetting = :capacity,

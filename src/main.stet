@@ -1,12 +1,14 @@
 // old-water
 //
-// Runs the model on the terminal until the user quits.
+// Runs the model on the terminal until the user quits, and then prints its report.
 import cli
 import io
 import screen_io { ScreenIo }
 import terminal
 import extra/term_ui as ui
 import ./app { App }
+import ./look
+import ./report
 import ./sample
 import ./view
 
@@ -39,7 +41,10 @@ fn main() -> u8 {
   }
 
   match ending {
-    :quit => 0
+    :quit => {
+      Console.print("{look.date(app.village.now)}\n\n{report.of(app.village).text()}")
+      0
+    }
     :interrupted => 130  // as a shell reports Ctrl-C
   }
 }

@@ -10,13 +10,13 @@ with Env = FakeEnv.new(),
   Stdout, Console = FakeStdout.new(),
   Terminal = FakeTerminal.new()
 
-test "q quits, and the terminal is put back" {
+test "q quits, the terminal is put back, and the report is printed" {
   // If the q were lost, the program would rightly keep running.
   run_as_written()
   Stdin.after(1s, " ")
   Stdin.after(2s, "q")
   expect main() == 0 and Terminal.mode is :normal
-  expect Stdout.out.contains("PAUSED")
+  expect Stdout.out.contains("PAUSED") and Stdout.out.contains("+ in the pipes")
 }
 
 test "Ctrl-C isn't a success" {

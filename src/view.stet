@@ -7,6 +7,7 @@ import ./grid { Direction }
 import ./look { Band }
 import ./map
 import ./panel
+import ./report
 import ./sample
 
 const notice_style = Style { color: :yellow, bold: true }
@@ -21,6 +22,16 @@ pub fn show(edit app: App) {
   })
 
   header(app)
+  match app.page {
+    :map => map_page(edit app)
+    :report => report_page(edit app)
+  }
+
+  common_keys(edit app)
+  if app.dialog == :start_over { start_over_dialog(edit app) }
+}
+
+fn map_page(edit app: App) {
   ui.row(height: :fill, () => {
     ui.canvas((edit frame) => map.draw(edit frame, app.village, app.cursor))
     panel.show(app)
@@ -37,10 +48,27 @@ pub fn show(edit app: App) {
     ("-+", "change it"),
     ("n", "start over"),
   ])
-  key_line([("f", "flush"), ("o", "open/shut"), ("space", "pause"), ("[]", "speed"), ("q", "quit")])
+  key_line([
+    ("f", "flush"),
+    ("o", "open/shut"),
+    ("space", "pause"),
+    ("[]", "speed"),
+    ("r", "report"),
+    ("q", "quit"),
+  ])
   map_keys(edit app)
-  common_keys(edit app)
-  if app.dialog == :start_over { start_over_dialog(edit app) }
+}
+
+fn report_page(edit app: App) {
+  shown = report.of(app.village)
+  for heading in shown.headings { ui.label(heading, style: look.muted) }
+  ui.scroll_list("report", shown.lines.size, at => {
+    line = shown.lines[at]
+    ui.label(line.text, style: if line.is_flagged { look.alarm } else { Style {} })
+  })
+
+  key_line([("r", "map"), ("↑↓", "scroll"), ("space", "pause"), ("[]", "speed"), ("q", "quit")])
+  if ui.is_pressed(:char('r')) or ui.is_pressed(:escape) { app.page = :map }
 }
 
 table arrow_key(direction: Direction) -> Key {
@@ -66,6 +94,7 @@ fn map_keys(edit app: App) {
   if ui.is_pressed(:char('f')) { app.flush() }
   if ui.is_pressed(:char('o')) { app.open_or_shut() }
   if ui.is_pressed(:char('x')) { app.dig_up() }
+  if ui.is_pressed(:char('r')) { app.page = :report }
   if ui.is_pressed(:char('n')) { app.dialog = :start_over }
   if ui.is_pressed(:tab) { app.choose_setting(1) }
   if ui.is_pressed(:tab, mods: :shift) { app.choose_setting(-1) }

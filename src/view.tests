@@ -160,3 +160,12 @@ test "a hydrant that's opened by hand runs until it's shut, at any speed" {
   expect not desk.wait(1s).contains("TANK DRY") and desk.app.village.ledger.flushed == flushed
   expect desk.press(left + "f").contains("The tank has no hydrant")
 }
+
+test "r shows the report while the clock runs, and a long one scrolls" {
+  var desk = one_street()
+  expect desk.press("r").contains("Pumped in")
+  expect shows(desk.wait(4s), "Church St 4 1.0 d 1.0 d 1.0 d 0 L 0 L")
+  expect desk.press("r").contains("Pipe holds")
+  expect not desk.press("d".repeat(30) + "r").contains("Pumped in")
+  expect desk.press(down.repeat(30)).contains("in the pipes")
+}

@@ -1,0 +1,58 @@
+import ./clock { day, week }
+import ./sample
+import ./street { Plan }
+
+// The figures in the balance, in the order they're printed.
+fn figures(village: Village) -> List<Int> {
+  lines = of(village).text().cut_text("\n\n").1 else panic("there's no balance")
+  lines.lines().map(line => {
+    words = line.words().list()
+    words[words.size - 2].replace(",", "").to_int() else panic("there's no figure in {line}")
+  })
+}
+
+test "a street's row has its oldest water, and what was thrown away to freshen it" {
+  var village = sample.blank()
+  _ = village.lay(:tank, :right, Plan { homes: 0 })
+  _ = village.lay(:tank, :left, Plan { homes: 1 })
+  village.set_hydrant(0, :flushing(2))
+  village.run(week)
+  village.set_hydrant(0, :flushing(3))
+  village.run(day)
+
+  // Nothing but the water that was there at the start has reached a tap.
+  expect of(village).text().lines()[..4] == [
+    "                  At taps    Oldest,  Oldest,   Flushed,  Flushed,",
+    "Street     Homes      now  past week     ever  past week    in all",
+    "Church St      0        -          -        -    3,000 L   5,000 L",
+    "High St        1    8.0 d      8.0 d    8.0 d        0 L       0 L STALE",
+  ]
+}
+
+test "the oldest water ever is remembered after a street has been freshened" {
+  var village = sample.lived_in()
+  village.set_plan(9, Plan { diameter: :mm25, homes: 40 })
+  village.run(2 * week)
+  row = of(village).lines[9]
+  ages = row.text.words().filter_map(word => word.to_float())
+  expect not row.is_flagged and ages[1] <= ages[2] < 7.0 and ages[3] > 16.0
+}
+
+test "the printed balance adds up, even after a flushed street is dug up" {
+  var village = sample.lived_in()
+  village.set_hydrant(9, :flushing(7))
+  village.set_hydrant(10, :flushing(2))
+  village.run(day)
+  _ = village.dig_up(9)
+  printed = figures(village)
+  expect printed[1..5] == [22 * 116 * 400, 2000, 7000, 7952]
+  expect printed.size == 7 and printed[0] == printed[1..].sum()
+}
+
+test "the report says so if homes went short" {
+  var village = sample.blank()
+  _ = village.lay(:tank, :right, Plan { homes: 5000 })
+  expect not of(village).text().contains("went short")
+  village.run(day)
+  expect figures(village).last() == 5000 * 400 - village.ledger.used
+}
