@@ -15,7 +15,7 @@ pub table Speed | title: Str  | beat: Duration | minutes: Size {
 }
 
 pub type Page = map | report
-pub type Dialog = start_over
+pub type Dialog = start_over | help
 
 pub data App {
   village: Village,

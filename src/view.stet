@@ -15,7 +15,8 @@ const notice_style = Style { color: :yellow, bold: true }
 // This runs again after every key or timer, so change the state only inside a handler, such as
 // `if ui.is_pressed(…)` or `if ui.every(…)`.
 pub fn show(edit app: App) {
-  if not app.is_paused and ui.every("clock", app.pace().beat) { app.beat() }
+  is_running = not app.is_paused and app.dialog is none
+  if is_running and ui.every("clock", app.pace().beat) { app.beat() }
   ui.intercept_keys(_ => {
     app.notice.clear()
     false
@@ -28,7 +29,11 @@ pub fn show(edit app: App) {
   }
 
   common_keys(edit app)
-  if app.dialog == :start_over { start_over_dialog(edit app) }
+  match app.dialog {
+    some(:start_over) => start_over_dialog(edit app)
+    some(:help) => help_dialog(edit app)
+    none => {}
+  }
 }
 
 fn map_page(edit app: App) {
@@ -54,6 +59,7 @@ fn map_page(edit app: App) {
     ("space", "pause"),
     ("[]", "speed"),
     ("r", "report"),
+    ("?", "help"),
     ("q", "quit"),
   ])
   map_keys(edit app)
@@ -106,6 +112,7 @@ fn common_keys(edit app: App) {
   if ui.is_pressed(:char(' ')) { app.is_paused = not app.is_paused }
   if ui.is_pressed(:char('[')) { app.change_speed(-1) }
   if ui.is_pressed(:char(']')) { app.change_speed(1) }
+  if ui.is_pressed(:char('?')) { app.dialog = :help }
   if ui.is_pressed(:char('q')) { ui.quit() }
 }
 
@@ -116,6 +123,33 @@ fn start_over_dialog(edit app: App) {
     if ui.is_pressed(:char('b')) { app = App.new(sample.blank()) }
     if ui.is_pressed(:char('v')) { app = App.new(sample.lived_in()) }
     if ui.is_pressed(:escape) { app.dialog = none }
+  })
+}
+
+const help = """
+  Each stretch of pipe has the color of its water's age, counted from the
+  pump. Water moves only when it's drawn farther on, so watch the arrows:
+  they race along the trunk, and creep up the dead ends.
+
+  A street's taps and hydrant are at its far end:
+    ● has homes    ○ has none    ! its taps give water over 7 days old
+  Pipes are  ─── up to 50 mm   ━━━ up to 100 mm   ■■■ wider
+
+  Things to try on a flagged street:
+    1. Flush it with f, and watch how soon the chart climbs back.
+    2. Give it a routine flush, and read the cost in the report.
+    3. Narrow its pipe instead, and see what its hydrant can still give.
+    4. Lower the tank's refill levels, which freshens every street but
+       leaves less water in reserve.
+  """
+
+fn help_dialog(edit app: App) {
+  ui.dialog("help", "Reading the map", width: :fixed(78), gap: 1, () => {
+    ui.text(help)
+    key_line([("esc", "back")])
+    if ui.is_pressed(:escape) or ui.is_pressed(:char('?')) or ui.is_pressed(:char('q')) {
+      app.dialog = none
+    }
   })
 }
 

@@ -169,3 +169,27 @@ test "r shows the report while the clock runs, and a long one scrolls" {
   expect not desk.press("d".repeat(30) + "r").contains("Pumped in")
   expect desk.press(down.repeat(30)).contains("in the pipes")
 }
+
+test "the clock waits while the help is open" {
+  var desk = one_street()
+  desk.press("?")
+  expect desk.wait(1s).contains("Things to try") and desk.app.village.now == 0
+  desk.press("\x1b")
+  expect not desk.wait(1s).contains("Things to try") and desk.app.village.now == 360
+}
+
+test "any keys on a screen of any size leave the cursor on a junction" (
+  choices: List<u8>,
+  columns: u8,
+  rows: u8,
+) {
+  var desk = one_street()
+  desk.session.resize((Int(columns), Int(rows % 64)))
+  for choice in choices.first_items(60) {
+    events = desk.session.active_events()
+    desk.session.send_event(events[choice % events.size])
+    desk.wait(100ms)
+    village = desk.app.village
+    expect village.junction_at(village.place_of(desk.app.cursor)) == desk.app.cursor
+  }
+}
