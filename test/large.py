@@ -1,0 +1,69 @@
+#!/usr/bin/env python3
+"""Sketches 600 streets in the built program, $PROGRAM, runs them for weeks with a hydrant open, and
+checks the report that it prints."""
+import fcntl
+import os
+import pty
+import re
+import select
+import struct
+import subprocess
+import termios
+import time
+
+keyboard, terminal = pty.openpty()
+fcntl.ioctl(terminal, termios.TIOCSWINSZ, struct.pack("4H", 50, 200, 0, 0))
+program = subprocess.Popen([os.environ["PROGRAM"]], stdin=terminal, stdout=terminal)
+os.close(terminal)
+deadline = time.monotonic() + 180
+
+
+def read():
+    """Returns the next output, or nothing once the program has closed the terminal."""
+    left = deadline - time.monotonic()
+    assert left > 0 and select.select([keyboard], [], [], left)[0], "it took too long"
+    try:
+        return os.read(keyboard, 1 << 16)
+    except OSError:
+        return b""
+
+
+def wait_for(pattern):
+    seen = b""
+    while not re.search(pattern, seen):
+        output = read()
+        assert output, f"it ended without showing {pattern}"
+        seen = seen[-100:] + output
+
+
+try:
+    wait_for(b"flagged")
+
+    # Pause a blank sheet, and lay a main of 300 streets, each with a dead end.
+    os.write(keyboard, b"nb ")
+    for _ in range(10):
+        os.write(keyboard, b"dw\x1b[B" * 30 + b"r")
+        wait_for(b"scroll")
+        os.write(keyboard, b"r")
+        wait_for(b"lay pipe")
+
+    # Open the farthest hydrant, and run at top speed until the chart shows the fourth week. That
+    # street's chart is all flush marks, so watch its neighbor's.
+    os.write(keyboard, b"o\x1b[D]]]] ")
+    wait_for(b"wk 4")
+    os.write(keyboard, b"q")
+    printed = b"".join(iter(read, b"")).decode(errors="replace")
+    assert program.wait() == 0
+finally:
+    program.kill()
+
+
+def figure(title):
+    return int(re.search(re.escape(title) + r" +([\d,]+) L", printed)[1].replace(",", ""))
+
+
+parts = ["used at taps", "+ flushed", "drained for works", "in the tank", "in the pipes"]
+assert figure("Pumped in") == sum(map(figure, parts)), printed[-500:]
+assert figure("in the pipes") == 600 * 3534
+assert figure("+ flushed") > 0 and figure("Homes went short by") > 0
+assert len(re.findall(r" L +[\d,]+ L", printed)) == 600
