@@ -19,3 +19,28 @@
    away.
 6. The tank never overflows, and never gives water that it doesn't have. A hydrant gets nothing
    while a home goes short.
+
+## Other rules
+- Age counts from the minute that the pump delivered a liter. Ages are shown rounded up to a tenth
+  of a day.
+- A flag follows the oldest liter in the latest minute when the street's taps ran. It goes at once if
+  the street's homes or their use are set to 0.
+- A street's homes draw exactly their daily use in any 24 hours, with peaks at breakfast and supper.
+- The pump gives 600 liters a minute. It starts at the lower refill level and stops at the upper one.
+- If the tank can't meet the draw, the homes share what there is in proportion, and then the hydrants
+  do. What homes miss is reported, and isn't made up later.
+- A hydrant draws 1.5 meters a second through the narrowest pipe between it and the tank, up to 1,000
+  liters a minute. Hydrants that are open together don't slow each other while the tank has water.
+- A routine flush starts at 09:00 on every nth day, counted from the model's first, unless the
+  hydrant is open already.
+- The clock crawls while a hydrant that was just opened by hand is running, until the speed is
+  changed. It stops while a dialog is open.
+- A new or larger pipe fills from the pipe that feeds it, and the pump makes that up at once. A
+  smaller pipe or tank drains its surplus from the outlet, and a pipe that's dug up drains it all.
+  That water is "drained for works", and isn't counted as flushing.
+- A street joins two neighboring places on the map, whatever its length. It can't end at another
+  junction, so there are no loops.
+- The report's "past week" is the seven days up to the last noon or midnight. The chart reaches back
+  20 weeks at most.
+- A street that's dug up leaves the report, but what it flushed stays in the balance.
+- The sample village has already run for three weeks, and its report includes them.

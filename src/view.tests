@@ -1,4 +1,5 @@
 // A Session runs the view with no terminal.
+import ./clock
 import ./sample
 import ./street { Plan }
 
@@ -192,4 +193,18 @@ test "any keys on a screen of any size leave the cursor on a junction" (
     village = desk.app.village
     expect village.junction_at(village.place_of(desk.app.cursor)) == desk.app.cursor
   }
+}
+
+test "the README's tour: a narrower pipe nearly clears the worst street, and a lower tank does" {
+  var desk = Desk.new(App.new(sample.lived_in()))
+  expect shows(desk.press("---"), "Hydrant, shut 177 L/min")
+  desk.app.village.run(4 * clock.week)
+  expect look.days_if_any(desk.app.village.streets[9].record.history.past_week().oldest_age)
+    == "7.4 d"
+
+  desk.press(up + left.repeat(4) + "\t----\t----")
+  desk.app.village.run(4 * clock.week)
+  record = desk.app.village.streets[9].record
+  expect record.history.past_week().oldest_age is some(age) and age <= 7 * clock.day
+  expect record.flushed_liters == 0
 }
