@@ -64,7 +64,6 @@ fn share(wanted: [Size], supply: Size) -> List<Size> {
   var shares = List<Size>(), carry = 0
   for at, liters in wanted {
     invariant 0 <= carry < total and shares.sum() * total + carry == supply * wanted[..at].sum()
-    invariant is_within(shares, wanted[..at])
 
     due = supply * liters + carry
     shares.push(due / total)

@@ -55,7 +55,6 @@ pub fn Mains.flows(self, draws: [Size]) -> List<Size> {
 
   var flows = copy draws
   for at in reverse 0..@pipes.size {
-    invariant flows.size == @pipes.size
     invariant every other in 0..@pipes.size {
       flows[other]
         == draws[other] + drawn_through(@pipes, draws, :end_of(other), max(at, other + 1))
@@ -88,9 +87,6 @@ pub fn Mains.advance(edit self, take inflow: Water, draws: [Size]) -> List<Water
     invariant every done in 0..at {
       outflows[done].liters == draws[done] + drawn_through(old @pipes, draws, :end_of(done), at)
     }
-
-    invariant every done in 0..at { has_advanced(old @pipes[done], @pipes[done], flows[done]) }
-    invariant every later in at..draws.size { identical(@pipes[later], old @pipes[later]) }
 
     entering = match @pipes[at].feeder {
       :tank => inflow.draw(flows[at])

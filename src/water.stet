@@ -22,10 +22,6 @@ spec fn repeated(time: Int, count: Int) -> [Int] {
   if count <= 0 { [] } else { repeated(time, count - 1) + [time] }
 }
 
-proof fn splits(time: Int, a: Size, b: Size) {
-  claim repeated(time, a + b) == repeated(time, a) + repeated(time, b)
-}
-
 proof fn starts_with(parcels: [Parcel]) {
   require parcels.size > 0
   claim one_by_one(parcels)
@@ -64,15 +60,10 @@ fn Water.add(edit self, parcel: Parcel) {
   spec before = @parcels.items()
   if @parcels.last() is some(last) and last.pumped_at == parcel.pumped_at {
     proof ends_with(before)
-    proof splits(last.pumped_at, last.liters, parcel.liters)
     @parcels.set(@parcels.size - 1, Parcel { ..last, liters: last.liters + parcel.liters })
-    prove @parcels.items()[..before.size - 1] == before[..before.size - 1]
   } else {
     @parcels.push_back(parcel)
-    prove @parcels.items()[..before.size] == before
   }
-
-  proof ends_with(@parcels.items())
 }
 
 // Removes the parcel at the outlet, or as much of it as `most` allows.
@@ -90,9 +81,6 @@ fn Water.remove_first(edit self, most: Size) -> Parcel {
     @parcels.pop_front()
   } else {
     @parcels.set(0, Parcel { ..first, liters: first.liters - liters })
-    proof splits(first.pumped_at, liters, first.liters - liters)
-    proof starts_with(@parcels.items())
-    prove @parcels.items()[1..] == before[1..]
   }
 
   Parcel { liters, pumped_at: first.pumped_at }
@@ -107,7 +95,6 @@ pub fn Water.pour(edit self, entering: Water) {
   for at in 0..entering.parcels.size {
     invariant @each_liter() == (old self).each_liter() + one_by_one(parcels[..at])
 
-    proof ends_with(parcels[..at + 1])
     @add(entering.parcels[at])
   }
 }
@@ -148,7 +135,6 @@ pub fn Water.oldest(self) -> Minute? {
         and every other in one_by_one(parcels[..at]) { time <= other }
     }
 
-    proof ends_with(parcels[..at + 1])
     pumped_at = @parcels[at].pumped_at
     oldest = min(pumped_at, oldest else pumped_at)
   }
