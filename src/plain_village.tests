@@ -1,0 +1,192 @@
+// A slow village that keeps every liter by itself, as the minute it was pumped, and moves one at a
+// time. It's written from NOTES.md, with its own numbers. The only working that it shares with the
+// real village is the daily pattern of use, so don't have it call any more.
+import math { pi }
+import ./demand
+import ./grid { Place }
+import ./street { Hydrant, Plan }
+import ./tank { Levels }
+
+// What came out at one place in one minute.
+pub data Outflow { minute: Int, oldest_age: Int? = none, flushed: Int = 0 }
+
+pub data PlainStreet {
+  from: Place,
+  to: Place,
+  plan: Plan,
+  pipe: Deque<Int> = Deque(),
+  passed: Int = 0,
+  hydrant: Hydrant = :shut,
+  tap_age: Int? = none,
+  log: List<Outflow> = [],
+}
+
+pub data PlainVillage {
+  now: Int = 0,
+  capacity: Int,
+  levels: Levels,
+  is_pumping: Bool = false,
+  tank: Deque<Int> = Deque(),
+  tank_log: List<Outflow> = [],
+  streets: List<PlainStreet> = [],
+  pumped: Int = 0,
+  used: Int = 0,
+  flushed: Int = 0,
+  drained: Int = 0,
+  unmet: Int = 0,
+}
+
+pub const tank_place = Place { east: 0, south: 0 }
+
+pub fn PlainVillage.new(capacity: Int, levels: Levels) -> PlainVillage {
+  var village = PlainVillage { capacity, levels }
+  for _ in 0..capacity * levels.stop / 100 { village.pump_liter() }
+  village
+}
+
+fn PlainVillage.pump_liter(edit self) {
+  @tank.push_back(@now)
+  @pumped += 1
+}
+
+// Takes one liter at a junction, which pulls one into each pipe between there and the tank.
+fn PlainVillage.pull_liter(edit self, place: Place) -> Int {
+  if place == tank_place { return @tank.pop_front() else panic("the tank is dry") }
+  at = @streets.find_where(street => street.to == place) else panic("no street ends there")
+  entering = @pull_liter(@streets[at].from)
+  edit street = @streets[at]
+  street.pipe.push_back(entering)
+  street.passed += 1
+  street.pipe.pop_front() else panic("a liter has just gone in")
+}
+
+fn volume(plan: Plan, meters: Int) -> Int {
+  radius = F64(plan.diameter.millimeters) / 2000.0
+  (pi * radius * radius * F64(meters) * 1000.0).round().to_int() else panic("it's a small number")
+}
+
+fn PlainVillage.hydrant_rate(self, place: Place) -> Int {
+  street = @streets.first_where(street => street.to == place) else return 1000
+  min(volume(street.plan, 90), @hydrant_rate(street.from))
+}
+
+pub fn PlainVillage.lay(edit self, from: Place, to: Place, plan: Plan) {
+  if to == tank_place or @streets.any(street => street.to == to) { return }
+  @streets.push(PlainStreet { from, to, plan })
+  @set_plan(@streets.size - 1, plan)
+}
+
+pub fn PlainVillage.set_plan(edit self, at: Int, plan: Plan) {
+  @streets[at].plan = plan
+  if plan.homes == 0 or plan.daily_liters_per_home == 0 { @streets[at].tap_age = none }
+  liters = volume(plan, plan.meters)
+  while @streets[at].pipe.size < liters {
+    @pump_liter()
+    entering = @pull_liter(@streets[at].from)
+    @streets[at].pipe.push_back(entering)
+  }
+
+  @drained += drain(edit @streets[at].pipe, liters)
+}
+
+pub fn PlainVillage.dig_up(edit self, at: Int) {
+  if @streets.any(street => street.from == @streets[at].to) { return }
+  @drained += @streets.remove(at).pipe.size
+}
+
+pub fn PlainVillage.resize_tank(edit self, capacity: Int) {
+  @capacity = capacity
+  @drained += drain(edit @tank, capacity)
+}
+
+// Lets water out until it fits in `room`, and returns how many liters that took.
+fn drain(edit water: Deque<Int>, room: Int) -> Int {
+  before = water.size
+  while water.size > room { water.pop_front() }
+  before - water.size
+}
+
+pub fn PlainVillage.step(edit self) {
+  (today, time) = (@now / 1440, @now % 1440)
+  for edit street in @streets {
+    is_due = street.plan.flush_every is some(days) and today % days == 0 and time == 9 * 60
+    if is_due and street.hydrant is :shut { street.hydrant = :flushing(street.plan.flush_minutes) }
+  }
+
+  @run_pump()
+  wanted = @streets.map(street => {
+    Int(demand.liters_due(street.plan.homes * street.plan.daily_liters_per_home, @now))
+  })
+
+  rates = @streets.map(street => if street.hydrant is :shut { 0 } else { @hydrant_rate(street.to) })
+  taps = shared_out(wanted, @tank.size)
+  hydrants = shared_out(rates, @tank.size - taps.sum())
+  @unmet += wanted.sum() - taps.sum()
+  if taps.sum() + hydrants.sum() > 0 {
+    @tank_log.push(Outflow { minute: @now, oldest_age: @now - @tank[0] })
+  }
+
+  @serve_beyond(tank_place, taps, hydrants)
+  for edit street in @streets {
+    if street.hydrant is :flushing(left) {
+      street.hydrant = if left == 1 { :shut } else { :flushing(left - 1) }
+    }
+  }
+
+  @now += 1
+}
+
+fn PlainVillage.run_pump(edit self) {
+  top = @capacity * @levels.stop / 100
+  if @tank.size * 100 <= @capacity * @levels.start { @is_pumping = true }
+  if not @is_pumping { return }
+  for _ in 0..min(600, top - @tank.size) { @pump_liter() }
+  @is_pumping = @tank.size < top
+}
+
+// In a shortage, the first n streets together get their share of the supply, rounded down.
+fn shared_out(wanted: [Int], supply: Int) -> List<Int> {
+  total = wanted.sum()
+  if total <= supply { return copy wanted }
+  List.filled_by(
+    wanted.size,
+    at => supply * wanted[..at + 1].sum() / total - supply * wanted[..at].sum() / total,
+  )
+}
+
+// At each junction the branches drink first, in the order they were laid, then the taps, and last
+// the hydrant.
+fn PlainVillage.serve_beyond(edit self, place: Place, taps: [Int], hydrants: [Int]) {
+  for at in 0..@streets.size {
+    if @streets[at].from != place { continue }
+    end = @streets[at].to
+    @serve_beyond(end, taps, hydrants)
+
+    var outflow = Outflow { minute: @now }
+    for _ in 0..taps[at] {
+      outflow.oldest_age = max(@now - @pull_liter(end), outflow.oldest_age else 0)
+      @streets[at].tap_age = outflow.oldest_age
+      @used += 1
+    }
+
+    for _ in 0..hydrants[at] {
+      _ = @pull_liter(end)
+      outflow.flushed += 1
+      @flushed += 1
+    }
+
+    if taps[at] + hydrants[at] > 0 { @streets[at].log.push(outflow) }
+  }
+}
+
+pub fn PlainStreet.is_flagged(self) -> Bool { (@tap_age else 0) > 7 * 1440 }
+
+pub fn oldest_age(log: [Outflow]) -> Int? { log.filter_map(outflow => outflow.oldest_age).max() }
+
+pub fn flushed(log: [Outflow]) -> Int { log.sum(outflow => outflow.flushed) }
+
+// Returns the part of a log that's in the seven days up to the last noon or midnight.
+pub fn PlainVillage.past_week(self, log: [Outflow]) -> List<Outflow> {
+  end = @now - @now % 720
+  log.filter(outflow => end - 7 * 1440 <= outflow.minute < end)
+}

@@ -1,0 +1,207 @@
+// Does the same works to the real village and the plain one, and compares every liter and figure.
+import ./clock { day, hour }
+import ./grid { Direction }
+import ./history { History }
+import ./mains { Junction }
+import ./plain_village { Outflow, PlainVillage, flushed, oldest_age, tank_place }
+import ./street { Diameter, Hydrant, Plan }
+import ./tank { Levels }
+import ./village { Ledger, Village }
+import ./water { Water }
+
+type Pair { real: Village, plain: PlainVillage }
+
+fn Pair.new(capacity: Size, levels: Levels) -> Pair {
+  Pair { real: Village.new(capacity, levels), plain: PlainVillage.new(capacity, levels) }
+}
+
+fn Pair.lay(edit self, from: Junction, direction: Direction, plan: Plan) {
+  _ = @real.lay(from, direction, plan)
+  start = if from is :end_of(at) { @plain.streets[at].to } else { tank_place }
+  @plain.lay(start, start.next(direction), plan)
+  @compare()
+}
+
+fn Pair.set_plan(edit self, at: Size, plan: Plan) {
+  @real.set_plan(at, plan)
+  @plain.set_plan(at, plan)
+  @compare()
+}
+
+fn Pair.dig_up(edit self, at: Size) {
+  _ = @real.dig_up(at)
+  @plain.dig_up(at)
+  @compare()
+}
+
+fn Pair.set_hydrant(edit self, at: Size, hydrant: Hydrant) {
+  @real.set_hydrant(at, hydrant)
+  @plain.streets[at].hydrant = hydrant
+  @compare()
+}
+
+fn Pair.resize_tank(edit self, capacity: Size) {
+  @real.resize_tank(capacity)
+  @plain.resize_tank(capacity)
+  @compare()
+}
+
+fn Pair.set_tank_levels(edit self, levels: Levels) {
+  @real.set_tank_levels(levels)
+  @plain.levels = levels
+  @compare()
+}
+
+fn Pair.run(edit self, minutes: Size) {
+  for _ in 0..minutes {
+    @real.step()
+    @plain.step()
+    @compare_readings()
+  }
+
+  @compare()
+}
+
+// These are quick enough to compare after every minute.
+fn Pair.compare_readings(self) {
+  expect @real.now == @plain.now and @real.tank.is_pumping == @plain.is_pumping
+  expect @real.ledger == Ledger {
+    pumped: @plain.pumped,
+    used: @plain.used,
+    flushed: @plain.flushed,
+    drained: @plain.drained,
+    unmet: @plain.unmet,
+  }
+
+  expect @real.streets.size == @plain.streets.size
+  for at, street in @real.streets {
+    plain = @plain.streets[at]
+    expect street.hydrant == plain.hydrant and @real.mains.pipes[at].passed == plain.passed
+    expect street.record.tap_age == plain.tap_age
+    expect street.record.is_flagged() == plain.is_flagged()
+  }
+}
+
+fn Pair.compare(self) {
+  @compare_readings()
+  expect @real.tank.water == as_water(@plain.tank)
+  @compare_past_week(@real.tank_history, @plain.tank_log)
+  for at, street in @real.streets {
+    plain = @plain.streets[at]
+    pipe = @real.mains.pipes[at]
+    expect @real.place_of(pipe.feeder) == plain.from and street.place == plain.to
+    expect pipe.water == as_water(plain.pipe)
+    expect street.record.oldest_age == oldest_age(plain.log)
+    expect street.record.flushed_liters == flushed(plain.log)
+    @compare_past_week(street.record.history, plain.log)
+  }
+}
+
+fn Pair.compare_past_week(self, history: History, log: [Outflow]) {
+  past_week = @plain.past_week(log)
+  expect history.past_week().oldest_age == oldest_age(past_week)
+  expect history.past_week().flushed_liters == flushed(past_week)
+}
+
+fn as_water(liters: Deque<Int>) -> Water {
+  var water = Water.empty()
+  for pumped_at in liters { water.pour(Water.fresh(1, pumped_at)) }
+  water
+}
+
+// Everything is small, since the plain village moves one liter at a time.
+const busy = Plan { diameter: :mm100, meters: 10, homes: 4, daily_liters_per_home: 100 }
+
+// It holds 196 liters, and its home takes nearly ten days to use that much.
+const quiet = Plan { diameter: :mm50, meters: 100, homes: 1, daily_liters_per_home: 20 }
+
+// Street 0 forks into the quiet 1 and the busy 2. Street 3 is a second main from the tank, and 4
+// is a quiet street beyond 2.
+fn forked() -> Pair {
+  var pair = Pair.new(1000, Levels { start: 40, stop: 90 })
+  pair.lay(:tank, :right, busy)
+  pair.lay(:end_of(0), :up, quiet)
+  pair.lay(:end_of(0), :right, busy)
+  pair.lay(:tank, :left, quiet)
+  pair.lay(:end_of(2), :down, quiet)
+  pair
+}
+
+fn Pair.flags(self) -> List<Bool> { @real.streets.map(street => street.record.is_flagged()) }
+
+// Each of these stories also expects that it reached the case that it's there for.
+test "they agree as dead ends go stale, and are flushed or left with no use" {
+  var pair = forked()
+  pair.run(8 * day + 8 * hour)
+  expect pair.flags() == [false, true, false, true, true]
+
+  pair.set_plan(1, Plan { ..quiet, homes: 0 })
+  pair.set_plan(3, Plan { ..quiet, daily_liters_per_home: 0 })
+  pair.set_hydrant(4, :flushing(2))
+  pair.run(5 * hour)
+  expect not pair.flags().has(true)
+
+  pair.set_plan(1, quiet)
+  pair.set_hydrant(3, :flushing(1))
+  pair.run(3 * hour)
+  expect pair.flags() == [false, true, false, false, false]
+}
+
+test "they agree through works on pipes and a tank that hold water of many ages" {
+  var pair = forked()
+  pair.run(2 * day)
+  pair.lay(:end_of(4), :right, quiet)
+  pair.lay(:tank, :down, busy)
+  pair.run(6 * hour)
+  pair.set_plan(2, Plan { ..busy, diameter: :mm300, meters: 20 })
+  expect pair.real.mains.pipes[2].water.liters > pair.real.tank.capacity
+
+  pair.run(6 * hour)
+  pair.set_plan(4, Plan { ..quiet, diameter: :mm25 })
+  pair.dig_up(0)
+  pair.dig_up(1)
+  expect pair.real.streets.size == 6 and pair.real.ledger.drained == 196 - 49 + 196
+
+  pair.resize_tank(300)
+  expect pair.real.ledger.drained > 196 - 49 + 196
+  pair.run(6 * hour)
+  pair.resize_tank(3000)
+  pair.set_tank_levels(Levels { start: 85, stop: 100 })
+  pair.run(day)
+}
+
+test "they agree on routine flushes, with a hydrant that's shut, open or flushing at nine" {
+  var pair = forked()
+  for (at, days) in [(1, 1), (3, 2), (4, 3)] {
+    pair.set_plan(at, Plan { ..quiet, flush_every: days, flush_minutes: 2 })
+  }
+
+  pair.run(9 * hour - 1)
+  pair.set_hydrant(3, :open)
+  pair.set_hydrant(4, :flushing(6))
+  pair.run(10)
+  pair.set_hydrant(3, :shut)
+  pair.run(4 * day)
+  expect pair.real.streets.map(street => street.record.flushed_liters / 177)
+    == [0, 5 * 2, 0, 10 + 2 * 2, 6 + 2]
+}
+
+test "they agree as hydrants and then homes run the tank dry" {
+  var pair = forked()
+  pair.run(7 * hour)
+  pair.set_hydrant(1, :open)
+  pair.set_hydrant(2, :flushing(25))
+  pair.run(10)
+  expect pair.real.tank.water.liters == 0 and pair.real.ledger.unmet == 0
+
+  flushed_before = pair.real.ledger.flushed
+  pair.set_plan(0, Plan { ..busy, homes: 3000 })
+  pair.set_plan(3, Plan { ..busy, homes: 2000 })
+  pair.run(10)
+  expect pair.real.ledger.unmet > 0 and pair.real.ledger.flushed == flushed_before
+
+  pair.set_plan(0, busy)
+  pair.set_plan(3, busy)
+  pair.run(30)
+  expect pair.real.tank.water.liters > 0
+}
