@@ -205,3 +205,76 @@ test "they agree as hydrants and then homes run the tank dry" {
   pair.run(30)
   expect pair.real.tank.water.liters > 0
 }
+
+// A number that picks a street is taken modulo how many there are.
+type Change =
+  | lay(from: u8, Direction, Diameter)
+  | resize_pipe(at: u8, Diameter, meters: u8)
+  | set_use(at: u8, homes: u8, liters: u8)
+  | set_routine(at: u8, days: u8, minutes: u8)
+  | dig_up(u8)
+  | flush(at: u8, minutes: u8)
+  // These two are undone after some minutes, or they'd move millions of liters.
+  | open_hydrant(at: u8, minutes: u8)
+  | crowd(at: u8, minutes: u8)
+  | resize_tank(u8)
+  | set_tank_levels(Levels)
+  | run_minutes(u8)
+  | run_until_nearly_nine
+
+fn Pair.make(edit self, change: Change) {
+  count = @real.streets.size
+  match change {
+    :lay(from, direction, diameter) => {
+      at = from % (count + 1)
+      @lay(if at == count { :tank } else { :end_of(at) }, direction, Plan { ..busy, diameter })
+    }
+    :resize_pipe(at, diameter, meters) =>
+      @replan(at, plan => Plan { ..plan, diameter, meters: meters % 32 })
+    :set_use(at, homes, liters) =>
+      @replan(at, plan => Plan { ..plan, homes: homes % 4, daily_liters_per_home: liters })
+    :set_routine(at, days, minutes) => @replan(at, plan => Plan {
+      ..plan,
+      flush_every: if days % 4 == 0 { none } else { days % 4 },
+      flush_minutes: minutes % 3 + 1,
+    })
+    :dig_up(at) => if count > 0 { @dig_up(at % count) }
+    :flush(at, minutes) => if count > 0 { @set_hydrant(at % count, :flushing(minutes % 8 + 1)) }
+    :open_hydrant(at, minutes) => if count > 0 {
+      @set_hydrant(at % count, :open)
+      @run(minutes % 8)
+      @set_hydrant(at % count, :shut)
+    }
+    :crowd(at, minutes) => if count > 0 {
+      before = @real.streets[at % count].plan
+      @replan(at, plan => Plan { ..plan, homes: 10_000, daily_liters_per_home: 500 })
+      @run(minutes % 8)
+      @replan(at, _ => before)
+    }
+    :resize_tank(tens) => @resize_tank(Int(tens) * 10)
+    :set_tank_levels(levels) => @set_tank_levels(levels)
+    :run_minutes(minutes) => @run(minutes)
+    :run_until_nearly_nine => @run((9 * hour - 1 - @real.now).floor_mod(day))
+  }
+}
+
+fn Pair.replan(edit self, choice: u8, changed: fn(Plan) -> Plan) {
+  if @real.streets.is_empty() { return }
+  at = choice % @real.streets.size
+  @set_plan(at, changed(@real.streets[at].plan))
+}
+
+fn gone_stale() -> Pair {
+  var pair = forked()
+  pair.run(8 * day)
+  pair
+}
+
+test "they agree whatever is done, to a new village or a stale one" (
+  changes: List<Change>,
+  is_stale: Bool,
+) {
+  var pair = if is_stale { gone_stale() } else { forked() }
+  for change in changes.first_items(30) { pair.make(change) }
+  pair.run(hour)
+}
