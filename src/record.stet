@@ -16,8 +16,17 @@ pub type Record {
   pub readonly last_flush: Flush? = none,
   pub readonly history: History = History.new(),
 }
+  claim if @tap_age is some(age) { @oldest_age is some(oldest) and age <= oldest }
+  // Nothing but water changes these figures, so no other method can lose or invent any.
+  claim every method except [note_taps] { @oldest_age == old @oldest_age }
+  claim every method except [note_taps, note_taps_unused] { @tap_age == old @tap_age }
+  claim every method except [note_hydrant] { @flushed_liters == old @flushed_liters }
 
-pub fn Record.new() -> Record { Record {} }
+pub fn Record.new() -> Record {
+  claim result.tap_age is none and result.oldest_age is none and result.flushed_liters == 0
+
+  Record {}
+}
 
 pub fn Record.is_flagged(self) -> Bool { @tap_age is some(age) and age > stale_age }
 
@@ -35,7 +44,6 @@ pub fn Record.note_taps(edit self, water: Water, now: Minute) {
   claim if old @oldest_age is some(before) { @oldest_age is some(age) and before <= age }
   claim @oldest_age == old @oldest_age
     or (@oldest_age is some(age) and water.each_liter().has(now - age))
-  claim @flushed_liters == old @flushed_liters
 
   pumped_at = water.oldest() else return
   age: Size = now - pumped_at
@@ -47,7 +55,6 @@ pub fn Record.note_taps(edit self, water: Water, now: Minute) {
 
 pub fn Record.note_hydrant(edit self, water: Water) {
   claim @flushed_liters == old @flushed_liters + water.liters
-  claim @is_flagged() == (old self).is_flagged() and @oldest_age == old @oldest_age
 
   @flushed_liters += water.liters
   @history.note_flushed(water.liters)
@@ -61,6 +68,10 @@ pub fn Record.note_hydrant_shut(edit self, now: Minute) {
 }
 
 // Once nobody draws from a street, no water reaches its taps, so there's nothing to flag.
-pub fn Record.note_taps_unused(edit self) { @tap_age = none }
+pub fn Record.note_taps_unused(edit self) {
+  claim @tap_age is none and not @is_flagged()
+
+  @tap_age = none
+}
 
 pub fn Record.end_period(edit self) { @history.end_period() }

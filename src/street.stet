@@ -53,6 +53,8 @@ pub fn Plan.liters_held(self) -> Size { pipe_liters(@diameter, @meters) }
 
 pub fn Plan.daily_liters(self) -> Size { @homes * @daily_liters_per_home }
 
+pub spec fn Plan.uses_no_water(self) -> Bool { @homes == 0 or @daily_liters_per_home == 0 }
+
 pub type Street {
   pub readonly name: Text,
   // Where its far end is.
@@ -60,6 +62,16 @@ pub type Street {
   pub readonly plan: Plan,
   pub readonly hydrant: Hydrant = :shut,
   pub readonly record: Record = Record.new(),
+}
+  // No water reaches the taps of a street that uses none, so it's never flagged.
+  claim if @plan.uses_no_water() { @record.tap_age is none and not @record.is_flagged() }
+  // Only water that arrives changes the street's figures, or the flag of one that's in use.
+  claim every method except [receive] { keeps_record(old self, self) }
+
+pub spec fn keeps_record(before: Street, after: Street) -> Bool {
+  after.record.oldest_age == before.record.oldest_age
+    and after.record.flushed_liters == before.record.flushed_liters
+    and (after.record.tap_age == before.record.tap_age or after.plan.uses_no_water())
 }
 
 const names = [
@@ -80,7 +92,11 @@ pub fn Street.set_plan(edit self, plan: Plan) {
   if plan.daily_liters() == 0 { @record.note_taps_unused() }
 }
 
-pub fn Street.taps_want(self, now: Minute) -> Size { demand.liters_due(@plan.daily_liters(), now) }
+pub fn Street.taps_want(self, now: Minute) -> Size {
+  claim if @plan.uses_no_water() { result == 0 }
+
+  demand.liters_due(@plan.daily_liters(), now)
+}
 
 pub fn Street.set_hydrant(edit self, hydrant: Hydrant, now: Minute) {
   if @hydrant is :shut and hydrant is not :shut { @record.note_hydrant_opened() }
@@ -99,6 +115,7 @@ pub fn Street.start_routine_flush(edit self, now: Minute) {
 // it, and the hydrant throws away the rest.
 pub fn Street.receive(edit self, take water: Water, tap_liters: Size, now: Minute) {
   require tap_liters <= water.liters
+  proved require if @plan.uses_no_water() { tap_liters == 0 }
   claim @record.flushed_liters == old @record.flushed_liters + (old water).liters - tap_liters
   claim if tap_liters == 0 { @record.is_flagged() == (old self).record.is_flagged() }
   claim if tap_liters > 0 {

@@ -65,11 +65,13 @@ test "lower refill levels send younger water from the tank" {
   expect tap_age(high, 0) > 4 * day and tap_age(low, 0) < 2 * day
 }
 
-test "a flag goes when the last home does, and stale water flags the street when one returns" {
+test "a street that stops using water loses its flag until it starts again, but not its record" {
   var village = with_dead_end(quiet)
   village.run(2 * week)
-  village.set_plan(1, Plan { homes: 0 })
+  oldest_age = village.streets[1].record.oldest_age else panic("its taps have run")
+  village.set_plan(1, each(Plan { homes: 0 }, Plan { ..quiet, daily_liters_per_home: 0 }))
   expect not village.streets[1].record.is_flagged()
+  expect village.streets[1].record.oldest_age == oldest_age
   village.set_plan(1, quiet)
   village.run(60)
   expect village.streets[1].record.is_flagged()
