@@ -1,6 +1,6 @@
 // The storage tank, and the pump that refills it between two levels.
 import ./clock { Minute }
-import ./water { Water }
+import ./water { Water, repeated }
 
 pub const pump_liters_per_minute = 600
 
@@ -17,6 +17,10 @@ pub type Tank {
 }
   // The tank never overflows.
   claim @water.liters <= @capacity
+  // Each of these four says just what it does to the water, and no other method touches it.
+  claim every method except [refill, draw, pump_through, resize] { identical(@water, old @water) }
+  claim every method except [resize] { @capacity == old @capacity }
+  claim every method except [set_levels] { @levels == old @levels }
 
 // Returns a tank that has just been refilled.
 pub fn Tank.new(capacity: Size, levels: Levels, now: Minute) -> Tank {
@@ -28,6 +32,13 @@ pub fn Tank.refill(edit self, now: Minute) -> Size {
   claim @water.liters == old @water.liters + result
   claim result <= pump_liters_per_minute
   claim if result > 0 { @water.liters * 100 <= @capacity * @levels.stop }
+  claim @water.each_liter() == (old @water).each_liter() + repeated(now, result)
+
+  // From the lower level, it gives 600 liters a minute until one more would pass the upper.
+  spec runs = old @is_pumping or old @water.liters * 100 <= old @capacity * old @levels.start
+  claim if not runs { result == 0 }
+  claim @is_pumping == (runs and (@water.liters + 1) * 100 <= @capacity * @levels.stop)
+  claim if @is_pumping { result == 600 }
 
   if @water.liters <= @capacity * @levels.start / 100 { @is_pumping = true }
   if not @is_pumping { return 0 }
@@ -42,6 +53,7 @@ pub fn Tank.refill(edit self, now: Minute) -> Size {
 pub fn Tank.draw(edit self, liters: Size) -> Water {
   require liters <= @water.liters
   claim result.liters == liters and @water.liters == old @water.liters - liters
+  claim (old @water).each_liter() == result.each_liter() + @water.each_liter()
 
   @water.draw(liters)
 }
@@ -49,6 +61,8 @@ pub fn Tank.draw(edit self, liters: Size) -> Water {
 // Pumps in some liters at once and returns as many from the outlet, which leaves the level alone.
 pub fn Tank.pump_through(edit self, liters: Size, now: Minute) -> Water {
   claim result.liters == liters and @water.liters == old @water.liters
+  claim (old @water).each_liter() + repeated(now, liters)
+    == result.each_liter() + @water.each_liter()
 
   @water.pass(Water.fresh(liters, now))
 }
@@ -58,6 +72,8 @@ pub fn Tank.set_levels(edit self, levels: Levels) { @levels = levels }
 // Returns how many liters had to be drained because they no longer fit.
 pub fn Tank.resize(edit self, capacity: Size) -> Size {
   claim @capacity == capacity and @water.liters == old @water.liters - result
+  claim result == max(old @water.liters - capacity, 0)
+  claim @water.each_liter() == (old @water).each_liter()[result..]
 
   drained = @water.draw(max(@water.liters - capacity, 0))
   @capacity = capacity

@@ -30,3 +30,9 @@ test "a smaller tank drains only what doesn't fit" {
   expect tank.resize(1500) == 500
   expect tank.resize(3000) == 0 and tank.water.liters == 1500
 }
+
+test "water that's pumped through waits behind all that the tank held" {
+  var tank = half_to_full()
+  expect tank.pump_through(1500, 7) == Water.fresh(1500, 0)
+  expect tank.draw(500) == Water.fresh(500, 0) and tank.water == Water.fresh(1500, 7)
+}

@@ -15,7 +15,7 @@ spec fn one_by_one(parcels: [Parcel]) -> [Int] {
   parcels.flat_map(parcel => repeated(parcel.pumped_at, parcel.liters))
 }
 
-spec fn repeated(time: Int, count: Int) -> [Int] {
+pub spec fn repeated(time: Int, count: Int) -> [Int] {
   claim result.size == max(count, 0)
   claim every i in 0..result.size { result[i] == time }
 
@@ -45,7 +45,7 @@ pub fn Water.empty() -> Water {
 // Returns water that has just been pumped.
 pub fn Water.fresh(liters: Size, now: Minute) -> Water {
   claim result.liters == liters
-  claim every pumped_at in result.each_liter() { pumped_at == now }
+  claim result.each_liter() == repeated(now, liters)
 
   var water = Water {}
   if liters > 0 { water.add(Parcel { liters, pumped_at: now }) }
