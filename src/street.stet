@@ -67,6 +67,8 @@ pub type Street {
   claim if @plan.uses_no_water() { @record.tap_age is none and not @record.is_flagged() }
   // Only water that arrives changes the street's figures, or the flag of one that's in use.
   claim every method except [receive] { keeps_record(old self, self) }
+  claim every method except [set_plan] { @plan == old @plan }
+  claim every method except [set_hydrant, start_routine_flush, receive] { @hydrant == old @hydrant }
 
 pub spec fn keeps_record(before: Street, after: Street) -> Bool {
   after.record.oldest_age == before.record.oldest_age
@@ -88,6 +90,8 @@ pub fn Street.new(number: Size, place: Place, plan: Plan) -> Street {
 }
 
 pub fn Street.set_plan(edit self, plan: Plan) {
+  claim @plan == plan
+
   @plan = plan
   if plan.daily_liters() == 0 { @record.note_taps_unused() }
 }
@@ -99,12 +103,25 @@ pub fn Street.taps_want(self, now: Minute) -> Size {
 }
 
 pub fn Street.set_hydrant(edit self, hydrant: Hydrant, now: Minute) {
+  claim @hydrant == hydrant
+
   if @hydrant is :shut and hydrant is not :shut { @record.note_hydrant_opened() }
   if @hydrant is not :shut and hydrant is :shut { @record.note_hydrant_shut(now) }
   @hydrant = hydrant
 }
 
+// It's 09:00 on an nth day, counted from the model's first.
+pub spec fn Plan.is_flush_due(self, now: Minute) -> Bool {
+  @flush_every is some(days) and now % (days * 24 * 60) == 9 * 60
+}
+
 pub fn Street.start_routine_flush(edit self, now: Minute) {
+  claim if old @hydrant is :shut and @plan.is_flush_due(now) {
+    @hydrant == :flushing(@plan.flush_minutes)
+  } else {
+    identical(self, old self)
+  }
+
   days = @plan.flush_every else return
   if now % (days * day) == routine_flush_time and @hydrant is :shut {
     @set_hydrant(:flushing(@plan.flush_minutes), now)
@@ -121,6 +138,13 @@ pub fn Street.receive(edit self, take water: Water, tap_liters: Size, now: Minut
   claim if tap_liters > 0 {
     @record.is_flagged()
       == any pumped_at in (old water).each_liter()[..tap_liters] { now - pumped_at > 7 * 24 * 60 }
+  }
+
+  // A timed flush has a minute less to run, and any other hydrant stays as it was.
+  claim match old @hydrant {
+    :flushing(1) => @hydrant is :shut
+    :flushing(minutes) => @hydrant is :flushing(left) and left == minutes - 1
+    :shut | :open => @hydrant == old @hydrant
   }
 
   @record.note_taps(water.draw(tap_liters), now)

@@ -1,5 +1,6 @@
 import ./clock { day, week }
 import ./flush { Flush }
+import ./look
 
 // A small tank and a busy main, which feeds a dead end. The main is street 0, and the dead end 1.
 fn with_dead_end(plan: Plan) -> Village {
@@ -131,6 +132,29 @@ test "a routine flush keeps a dead end fresh, at a price" {
   village.run(3 * week)
   expect village.streets[1].record.oldest_age is some(age) and 3 * day < age < 4 * day
   expect village.ledger.flushed == 7 * 5000
+}
+
+test "a routine flush starts at 09:00 on every nth day, counted from the model's first" {
+  var village = with_dead_end(quiet), running_at = List<Int>()
+  village.run(day)
+  village.set_plan(1, Plan { ..quiet, flush_every: 3, flush_minutes: 2 })
+  for now in day..week {
+    before = village.ledger.flushed
+    village.step()
+    if village.ledger.flushed > before { running_at.push(now) }
+  }
+
+  expect running_at.map(now => look.date(now))
+    == ["Week 1, Thu 09:00", "Week 1, Thu 09:01", "Week 1, Sun 09:00", "Week 1, Sun 09:01"]
+}
+
+test "a routine flush leaves alone a hydrant that's open already" {
+  var village = with_dead_end(Plan { ..quiet, flush_every: 1, flush_minutes: 2 })
+  (opened, later) = each((Hydrant.open, Hydrant.open), (:flushing(30), :flushing(20)))
+  village.run(9 * 60 - 1)
+  village.set_hydrant(1, opened)
+  village.run(10)
+  expect village.streets[1].hydrant == later
 }
 
 test "the narrowest pipe on the way limits a hydrant" {
