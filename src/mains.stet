@@ -37,6 +37,48 @@ pub spec fn drawn_beyond(pipes: [Pipe], draws: [Size], at: Size) -> Int {
   (draws.get(at) else 0) + drawn_through(pipes, draws, :end_of(at), at + 1)
 }
 
+// One movement of water: the pipes before it, what's drawn at the far end of each, and when each
+// liter that comes from the tank was pumped.
+pub spec data Movement { pipes: List<Pipe>, draws: List<Size>, inflow: List<Int> }
+  where draws.size == pipes.size <= Size.max_items()
+
+// All that goes from a junction into the pipes that start there and have an index below `end`.
+pub spec fn Movement.sent_on(self, junction: Junction, end: Size) -> Int {
+  claim result >= 0
+
+  if end == 0 or end > @pipes.size { return 0 }
+  earlier = @sent_on(junction, end - 1)
+  if @pipes[end - 1].feeder != junction { return earlier }
+  earlier + drawn_beyond(@pipes, @draws, end - 1)
+}
+
+// When the nth liter to reach a junction was pumped. A pipe first gives what it held, and then what
+// reaches its feeder, once the pipes that were laid there before it have had theirs.
+pub spec fn Movement.nth_to_reach(self, junction: Junction, n: Int) -> Int? {
+  decreases if junction is :end_of(at) { at + 1 } else { 0 }
+
+  :end_of(at) = junction else return @inflow.get(n)
+  pipe = try @pipes.get(at)
+  if n < pipe.water.liters { return pipe.water.each_liter().get(n) }
+  if pipe.feeder is :end_of(feeder) and feeder >= at { return none }  // That would be a loop.
+  @nth_to_reach(pipe.feeder, @sent_on(pipe.feeder, at) + n - pipe.water.liters)
+}
+
+// These liters reach a junction in this order, right behind `ahead` others.
+pub spec fn Movement.brings(self, liters: [Int], junction: Junction, ahead: Int) -> Bool {
+  every i in 0..liters.size { @nth_to_reach(junction, ahead + i) == liters[i] }
+}
+
+// `outflow` is what the branches beyond a pipe leave of all that comes out of it.
+pub spec fn Movement.delivers(self, at: Size, outflow: Water) -> Bool {
+  @brings(outflow.each_liter(), :end_of(at), @sent_on(:end_of(at), @pipes.size))
+}
+
+// The pipe ends up with the liters that would have come out of it next.
+pub spec fn Movement.leaves(self, at: Size, pipe: Pipe) -> Bool {
+  @brings(pipe.water.each_liter(), :end_of(at), drawn_beyond(@pipes, @draws, at))
+}
+
 pub spec fn Mains.held(self) -> Int { @pipes.sum(pipe => pipe.water.liters) }
 
 pub fn Mains.new() -> Mains { Mains {} }
@@ -78,6 +120,11 @@ pub fn Mains.advance(edit self, take inflow: Water, draws: [Size]) -> List<Water
 
   claim @held() == (old self).held()
 
+  // The right liters cross each junction.
+  spec movement = Movement { pipes: old @pipes, draws, inflow: (old inflow).each_liter() }
+  claim every at in 0..draws.size { movement.delivers(at, result[at]) }
+  claim every at in 0..draws.size { movement.leaves(at, @pipes[at]) }
+
   flows = @flows(draws)
 
   // What has come out of each pipe so far, less what has gone on into the pipes that it feeds.
@@ -86,6 +133,18 @@ pub fn Mains.advance(edit self, take inflow: Water, draws: [Size]) -> List<Water
     invariant outflows.size == at and @pipes.size == draws.size
     invariant every done in 0..at {
       outflows[done].liters == draws[done] + drawn_through(old @pipes, draws, :end_of(done), at)
+    }
+
+    invariant every later in at..draws.size { identical(@pipes[later], old @pipes[later]) }
+    invariant every later in at..draws.size { movement.sent_on(:end_of(later), at) == 0 }
+    invariant movement.brings(inflow.each_liter(), :tank, movement.sent_on(:tank, at))
+    invariant every done in 0..at { movement.leaves(done, @pipes[done]) }
+    invariant every done in 0..at {
+      movement.brings(
+        outflows[done].each_liter(),
+        :end_of(done),
+        movement.sent_on(:end_of(done), at),
+      )
     }
 
     entering = match @pipes[at].feeder {
@@ -111,6 +170,8 @@ pub spec fn has_advanced(before: Pipe, after: Pipe, liters: Int) -> Bool {
 
 fn Pipe.pass(edit self, entering: Water) -> Water {
   claim result.liters == entering.liters and has_advanced(old self, self, entering.liters)
+  claim (old @water).each_liter() + entering.each_liter()
+    == result.each_liter() + @water.each_liter()
 
   @passed += entering.liters
   @water.pass(entering)
