@@ -181,29 +181,109 @@ fn Pipe.pass(edit self, entering: Water) -> Water {
 pub fn Mains.lay(edit self, feeder: Junction) {
   require if feeder is :end_of(at) { at < @pipes.size }
   claim @pipes.size == old @pipes.size + 1 and @held() == (old self).held()
+  claim identical(@pipes[..old @pipes.size], old @pipes[..])
+  claim @pipes.last() is some(pipe) and pipe.feeder == feeder and pipe.water.liters == 0
 
   @pipes.push(Pipe { feeder, water: Water.empty() })
+}
+
+// The movement that brings as much water to one junction as leaves the tank.
+pub spec fn toward(pipes: [Pipe], junction: Junction, liters: Size, inflow: [Int]) -> Movement {
+  draws = range_list(0, pipes.size)
+    .map(at => if junction is :end_of(end) and end == at { liters } else { Size(0) })
+  Movement { pipes, draws, inflow }
+}
+
+// Pipe `at` has gained the first liters to reach its feeder, behind its own. Every other pipe has
+// advanced only as far as that took.
+pub spec fn Movement.widens(self, at: Size, after: [Pipe]) -> Bool {
+  if not (at < @pipes.size == after.size) { return false }
+  (pipe, liters) = (@pipes[at], after[at].water.each_liter())
+  after[at].feeder == pipe.feeder
+    and after[at].water.liters == pipe.water.liters + @inflow.size
+    and liters[..pipe.water.liters] == pipe.water.each_liter()
+    and @brings(liters[pipe.water.liters..], pipe.feeder, 0)
+    and every other in 0..after.size {
+      if other != at {
+        has_advanced(@pipes[other], after[other], drawn_beyond(@pipes, @draws, other))
+          and @leaves(other, after[other])
+      }
+    }
+}
+
+proof fn nothing_drawn(pipes: [Pipe], draws: [Size], junction: Junction, from: Int) {
+  require 0 <= from and every at in from..draws.size { draws[at] == 0 }
+  claim drawn_through(pipes, draws, junction, from) == 0
+}
+
+proof fn nothing_sent_on(movement: Movement, from: Size, end: Size) {
+  require every at in from + 1..movement.draws.size { movement.draws[at] == 0 }
+  require is_tree(movement.pipes)
+  claim movement.sent_on(:end_of(from), end) == 0
+
+  if end == 0 { return }
+  nothing_sent_on(movement, from, end - 1)
+  if end > from {
+    nothing_drawn(movement.pipes, movement.draws, :end_of(end - 1), end)
+  }
 }
 
 // Makes a pipe hold more. It draws the extra water from its feeder, and `inflow` replaces that.
 pub fn Mains.widen(edit self, at: Size, take inflow: Water) {
   require at < @pipes.size
   claim @pipes.size == old @pipes.size and @held() == (old self).held() + inflow.liters
+  claim toward(old @pipes, old @pipes[at].feeder, inflow.liters, inflow.each_liter())
+    .widens(at, @pipes)
 
+  spec movement = toward(@pipes, @pipes[at].feeder, inflow.liters, inflow.each_liter())
   var extra = inflow
   if @pipes[at].feeder is :end_of(feeder) {
     var draws = List.filled(@pipes.size, Size(0))
     draws[feeder] = extra.liters
+    prove draws == movement.draws
+    prove identical(movement, Movement { pipes: @pipes, draws, inflow: extra.each_liter() })
+    proof nothing_sent_on(movement, feeder, @pipes.size)
+    proof nothing_drawn(movement.pipes, movement.draws, :end_of(at), at + 1)
     extra = @advance(extra, draws)[feeder]
+    prove has_advanced(movement.pipes[at], @pipes[at], 0)
+  } else {
+    prove every other in 0..@pipes.size {
+      drawn_beyond(movement.pipes, movement.draws, other) == 0
+    } by {
+      nothing_drawn(movement.pipes, movement.draws, :end_of(other), other + 1)
+    }
+  }
+
+  prove @pipes[at].water.each_liter() == movement.pipes[at].water.each_liter()
+  prove movement.brings(extra.each_liter(), movement.pipes[at].feeder, 0)
+  prove every other in 0..@pipes.size { movement.leaves(other, @pipes[other]) }
+  prove every other in 0..@pipes.size {
+    has_advanced(
+      movement.pipes[other],
+      @pipes[other],
+      drawn_beyond(movement.pipes, movement.draws, other),
+    )
   }
 
   @pipes[at].water.pour(extra)
+}
+
+// Pipe `at` has lost these liters from its far end, and no other pipe has changed.
+pub spec fn has_drained(before: [Pipe], after: [Pipe], at: Size, liters: Int) -> Bool {
+  at < before.size == after.size
+    and 0 <= liters <= before[at].water.liters
+    and after[at].feeder == before[at].feeder
+    and after[at].water.each_liter() == before[at].water.each_liter()[liters..]
+    and every other in 0..after.size {
+      if other != at { identical(after[other], before[other]) }
+    }
 }
 
 // Makes a pipe hold less, and returns the water that's drained from its far end.
 pub fn Mains.narrow(edit self, at: Size, liters: Size) -> Water {
   require at < @pipes.size and liters <= @pipes[at].water.liters
   claim @pipes.size == old @pipes.size and @held() == (old self).held() - result.liters
+  claim result.liters == liters and has_drained(old @pipes, @pipes, at, liters)
 
   @pipes[at].water.draw(liters)
 }
@@ -214,6 +294,10 @@ pub fn Mains.is_dead_end(self, at: Size) -> Bool { @pipes.all(pipe => pipe.feede
 pub fn Mains.dig_up(edit self, at: Size) -> Water {
   require at < @pipes.size and @is_dead_end(at)
   claim @pipes.size == old @pipes.size - 1 and @held() == (old self).held() - result.liters
+  claim result.liters == old @pipes[at].water.liters
+  claim every other in 0..@pipes.size {
+    identical(@pipes[other].water, (old @pipes).without(at)[other].water)
+  }
 
   removed = @pipes.remove(at)
   for edit pipe in @pipes {
