@@ -177,12 +177,19 @@ fn Pipe.pass(edit self, entering: Water) -> Water {
   @water.pass(entering)
 }
 
+// There's one more pipe, which is empty, and no other has changed.
+pub spec fn has_laid(before: [Pipe], after: [Pipe], feeder: Junction) -> Bool {
+  after.size == before.size + 1
+    and after[before.size].feeder == feeder
+    and after[before.size].water.liters == 0
+    and every at in 0..before.size { identical(after[at], before[at]) }
+}
+
 // Adds an empty pipe, for `widen` to fill.
 pub fn Mains.lay(edit self, feeder: Junction) {
   require if feeder is :end_of(at) { at < @pipes.size }
   claim @pipes.size == old @pipes.size + 1 and @held() == (old self).held()
-  claim identical(@pipes[..old @pipes.size], old @pipes[..])
-  claim @pipes.last() is some(pipe) and pipe.feeder == feeder and pipe.water.liters == 0
+  claim has_laid(old @pipes, @pipes, feeder)
 
   @pipes.push(Pipe { feeder, water: Water.empty() })
 }
@@ -290,14 +297,18 @@ pub fn Mains.narrow(edit self, at: Size, liters: Size) -> Water {
 
 pub fn Mains.is_dead_end(self, at: Size) -> Bool { @pipes.all(pipe => pipe.feeder != :end_of(at)) }
 
+// Pipe `at` is gone, and the others hold the water that they did.
+pub spec fn has_removed(before: [Pipe], after: [Pipe], at: Size) -> Bool {
+  at < before.size == after.size + 1 and every other in 0..after.size {
+    identical(after[other].water, before.without(at)[other].water)
+  }
+}
+
 // Removes a dead end, and returns the water that it held. Later pipes move down by one index.
 pub fn Mains.dig_up(edit self, at: Size) -> Water {
   require at < @pipes.size and @is_dead_end(at)
   claim @pipes.size == old @pipes.size - 1 and @held() == (old self).held() - result.liters
-  claim result.liters == old @pipes[at].water.liters
-  claim every other in 0..@pipes.size {
-    identical(@pipes[other].water, (old @pipes).without(at)[other].water)
-  }
+  claim result.liters == old @pipes[at].water.liters and has_removed(old @pipes, @pipes, at)
 
   removed = @pipes.remove(at)
   for edit pipe in @pipes {

@@ -22,8 +22,12 @@ pub type Record {
   claim every method except [note_taps, note_taps_unused] { @tap_age == old @tap_age }
   claim every method except [note_hydrant] { @flushed_liters == old @flushed_liters }
 
+pub spec fn Record.is_blank(self) -> Bool {
+  @tap_age is none and @oldest_age is none and @flushed_liters == 0
+}
+
 pub fn Record.new() -> Record {
-  claim result.tap_age is none and result.oldest_age is none and result.flushed_liters == 0
+  claim result.is_blank()
 
   Record {}
 }

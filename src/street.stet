@@ -49,7 +49,17 @@ pub fn Diameter.hydrant_flow(self) -> Size {
   min(pipe_liters(self, hydrant_meters_per_minute), hydrant_outlet_liters_per_minute)
 }
 
-pub fn Plan.liters_held(self) -> Size { pipe_liters(@diameter, @meters) }
+// The pipe's cross-section times its length, to the nearest liter.
+pub spec fn Plan.volume(self) -> Int {
+  nanoliters = @diameter.millimeters * @diameter.millimeters * @meters * 785_398
+  (nanoliters + 500_000_000) / 1_000_000_000
+}
+
+pub fn Plan.liters_held(self) -> Size {
+  claim result == @volume()
+
+  pipe_liters(@diameter, @meters)
+}
 
 pub fn Plan.daily_liters(self) -> Size { @homes * @daily_liters_per_home }
 
@@ -85,6 +95,8 @@ const names = [
 
 // `number` counts the streets that were laid before this one, so that no two share a name.
 pub fn Street.new(number: Size, place: Place, plan: Plan) -> Street {
+  claim result.plan == plan and result.record.is_blank()
+
   (name, round) = (names[number % names.size], number / names.size)
   Street { name: if round == 0 { "{name}" } else { "{name} {round + 1}" }, place, plan }
 }

@@ -3,9 +3,10 @@ import ./clock { Minute }
 import ./demand { Draws }
 import ./grid { Direction, Place }
 import ./history { History, period_minutes }
-import ./mains { Junction, Mains }
-import ./street { Hydrant, Plan, Street }
+import ./mains { Junction, Mains, Pipe, has_drained, has_laid, has_removed, toward }
+import ./street { Hydrant, Plan, Street, keeps_record }
 import ./tank { Levels, Tank }
+import ./water { repeated }
 
 // Liters since the model started.
 pub data Ledger {
@@ -34,6 +35,27 @@ pub type Village {
   // Every liter is accounted for.
   claim @ledger.pumped
     == @tank.water.liters + @mains.held() + @ledger.used + @ledger.flushed + @ledger.drained
+  // Every pipe is full.
+  claim every at in 0..@streets.size { @mains.pipes[at].water.liters == @streets[at].plan.volume() }
+  // Only time uses or flushes water, and only works drain it.
+  claim every method except [step, run] {
+    @now == old @now
+      and @ledger.used == old @ledger.used
+      and @ledger.flushed == old @ledger.flushed
+      and @ledger.unmet == old @ledger.unmet
+  }
+  claim every method except [set_plan, dig_up, resize_tank] {
+    @ledger.drained == old @ledger.drained
+  }
+  // Each method that's let off one of these has claims of its own about what it does instead.
+  claim every method except [step, run, lay, set_plan, dig_up] { identical(@mains, old @mains) }
+  claim every method except [step, run, lay, set_plan, resize_tank] {
+    identical(@tank.water, old @tank.water)
+  }
+  claim every method except [step, run, dig_up] {
+    old @streets.size <= @streets.size
+      and every at in 0..old @streets.size { keeps_record(old @streets[at], @streets[at]) }
+  }
 
 // Returns a village that has only its tank.
 pub fn Village.new(tank_capacity: Size, levels: Levels) -> Village {
@@ -110,26 +132,59 @@ pub fn Village.junction_at(self, place: Place) -> Junction? {
 // Lays a street from a junction to the next place, and returns its index. Returns none if there's a
 // junction there already, since that would make a loop.
 pub fn Village.lay(edit self, from: Junction, direction: Direction, plan: Plan) -> Size? {
+  claim if result is some(at) {
+    at == old @streets.size
+      and @streets.size == at + 1
+      and @streets[at].plan == plan
+      and @streets[at].record.is_blank()
+  } else {
+    identical(self, old self)
+  }
+
+  claim if result is some(at) {
+    any laid: Mains {
+      has_laid(old @mains.pipes, laid.pipes, from) and is_fitted(old self, laid.pipes, self, at)
+    }
+  }
+
   place = @place_of(from).next(direction)
   if @junction_at(place) is not none { return none }
 
+  // It starts with no length, so that its empty pipe is full, and then grows like any other.
   at = @streets.size
-  @streets.push(Street.new(@streets_laid, place, plan))
+  @streets.push(Street.new(@streets_laid, place, Plan { ..plan, meters: 0 }))
   @streets_laid += 1
   @mains.lay(from)
-  @fit_pipe(at)
+  @set_plan(at, plan)
   at
 }
 
-pub fn Village.set_plan(edit self, at: Size, plan: Plan) {
-  @streets[at].set_plan(plan)
-  @fit_pipe(at)
+// Pipe `at` of `pipes` has been given its new size. A smaller one has drained its surplus. A larger
+// one has drawn from the front of the tank's queue, and the pump has added as much at the back.
+spec fn is_fitted(before: Village, pipes: [Pipe], after: Village, at: Size) -> Bool {
+  if not (at < pipes.size == after.mains.pipes.size) { return false }
+  extra = after.mains.pipes[at].water.liters - pipes[at].water.liters
+  if extra <= 0 {
+    return has_drained(pipes, after.mains.pipes, at, -extra)
+      and after.ledger.drained == before.ledger.drained - extra
+      and identical(after.tank, before.tank)
+  }
+
+  queue = before.tank.water.each_liter() + repeated(before.now, extra)
+  toward(pipes, pipes[at].feeder, extra, queue[..extra]).widens(at, after.mains.pipes)
+    and after.tank.water.each_liter() == queue[extra..]
+    and after.ledger.drained == before.ledger.drained
 }
 
-// Makes a street's pipe hold what its plan says. The pump makes up for a larger pipe at once, so
-// that one can be filled whatever the tank's level is.
-fn Village.fit_pipe(edit self, at: Size) {
-  extra = @streets[at].plan.liters_held() - @mains.pipes[at].water.liters
+// Also makes the street's pipe hold what the plan says. The pump makes up for a larger pipe at
+// once, so that one can be filled whatever the tank's level is.
+pub fn Village.set_plan(edit self, at: Size, plan: Plan) {
+  require at < @streets.size
+  claim @streets.size == old @streets.size and @streets[at].plan == plan
+  claim is_fitted(old self, old @mains.pipes, self, at)
+
+  @streets[at].set_plan(plan)
+  extra = plan.liters_held() - @mains.pipes[at].water.liters
   if extra > 0 {
     @ledger.pumped += extra
     @mains.widen(at, @tank.pump_through(extra, @now))
@@ -140,6 +195,15 @@ fn Village.fit_pipe(edit self, at: Size) {
 
 // Returns false if the street feeds others, which would be cut off.
 pub fn Village.dig_up(edit self, at: Size) -> Bool {
+  require at < @streets.size
+  claim result == (old @mains).is_dead_end(at)
+  claim if not result { identical(self, old self) }
+  claim if result {
+    @ledger.drained == old @ledger.drained + old @mains.pipes[at].water.liters
+      and identical(@streets[..], (old @streets).without(at))
+      and has_removed(old @mains.pipes, @mains.pipes, at)
+  }
+
   if not @mains.is_dead_end(at) { return false }
   @streets.remove(at)
   @ledger.drained += @mains.dig_up(at).liters
@@ -148,4 +212,10 @@ pub fn Village.dig_up(edit self, at: Size) -> Bool {
 
 pub fn Village.set_tank_levels(edit self, levels: Levels) { @tank.set_levels(levels) }
 
-pub fn Village.resize_tank(edit self, capacity: Size) { @ledger.drained += @tank.resize(capacity) }
+pub fn Village.resize_tank(edit self, capacity: Size) {
+  spec surplus = max(old @tank.water.liters - capacity, 0)
+  claim @ledger.drained == old @ledger.drained + surplus
+  claim @tank.water.each_liter() == (old @tank.water).each_liter()[surplus..]
+
+  @ledger.drained += @tank.resize(capacity)
+}

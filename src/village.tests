@@ -86,6 +86,12 @@ test "only a dead end can be dug up, and its water is counted as drained" {
   expect village.ledger.used == 0
 }
 
+test "what doesn't fit in a smaller tank is drained for works, and not used or flushed" {
+  var village = with_dead_end(quiet)
+  village.resize_tank(15_000)
+  expect village.ledger == Ledger { pumped: 20_000 + 2 * 3534, drained: 5000 }
+}
+
 test "a pipe that's larger than the whole tank can be filled" {
   var village = with_dead_end(quiet)
   village.set_plan(1, Plan { diameter: :mm300, meters: 5000 })
