@@ -30,6 +30,7 @@ pub data Draws { taps: List<Size>, hydrants: List<Size> }
 pub fn Draws.by_street(self) -> List<Size> {
   require @taps.size == @hydrants.size
   claim result.size == @taps.size and result.sum() == @taps.sum() + @hydrants.sum()
+  claim every at in 0..result.size { result[at] == @taps[at] + @hydrants[at] }
 
   List.filled_by(@taps.size, at => @taps[at] + @hydrants[at])
 }

@@ -74,6 +74,12 @@ pub spec fn Movement.delivers(self, at: Size, outflow: Water) -> Bool {
   @brings(outflow.each_liter(), :end_of(at), @sent_on(:end_of(at), @pipes.size))
 }
 
+// The first liters of that outflow.
+pub spec fn Movement.first_delivered(self, at: Size, liters: Size) -> [Int] {
+  ahead = @sent_on(:end_of(at), @pipes.size)
+  range_list(0, liters).map(i => @nth_to_reach(:end_of(at), ahead + i) else -1)
+}
+
 // The pipe ends up with the liters that would have come out of it next.
 pub spec fn Movement.leaves(self, at: Size, pipe: Pipe) -> Bool {
   @brings(pipe.water.each_liter(), :end_of(at), drawn_beyond(@pipes, @draws, at))

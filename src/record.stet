@@ -34,7 +34,21 @@ pub fn Record.new() -> Record {
 
 pub fn Record.is_flagged(self) -> Bool { @tap_age is some(age) and age > stale_age }
 
+// The taps gave liters that were pumped at these times, and the ages and the flag follow from them.
+pub spec fn has_noted(before: Record, after: Record, liters: [Int], now: Minute) -> Bool {
+  if liters.size == 0 {
+    return after.tap_age == before.tap_age and after.oldest_age == before.oldest_age
+  }
+
+  age = after.tap_age else return false
+  liters.has(now - age)
+    and every pumped_at in liters { now - pumped_at <= age }
+    and after.oldest_age == max(age, before.oldest_age else 0)
+    and after.is_flagged() == (age > 7 * 24 * 60)
+}
+
 pub fn Record.note_taps(edit self, water: Water, now: Minute) {
+  claim has_noted(old self, self, water.each_liter(), now)
   claim if water.liters == 0 { identical(self, old self) }
   claim if water.liters > 0 {
     @is_flagged() == any pumped_at in water.each_liter() { now - pumped_at > 7 * 24 * 60 }

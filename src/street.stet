@@ -2,7 +2,7 @@
 import ./clock { Minute, day, hour }
 import ./demand
 import ./grid { Place }
-import ./record { Record }
+import ./record { Record, has_noted }
 import ./water { Water }
 
 pub table Diameter | millimeters: Int {
@@ -127,16 +127,31 @@ pub spec fn Plan.is_flush_due(self, now: Minute) -> Bool {
   @flush_every is some(days) and now % (days * 24 * 60) == 9 * 60
 }
 
-pub fn Street.start_routine_flush(edit self, now: Minute) {
-  claim if old @hydrant is :shut and @plan.is_flush_due(now) {
-    @hydrant == :flushing(@plan.flush_minutes)
+// How the hydrant stands in this minute. A routine flush only opens one that's shut.
+pub spec fn Street.hydrant_during(self, now: Minute) -> Hydrant {
+  if @hydrant is :shut and @plan.is_flush_due(now) {
+    :flushing(@plan.flush_minutes)
   } else {
-    identical(self, old self)
+    @hydrant
   }
+}
+
+pub fn Street.start_routine_flush(edit self, now: Minute) {
+  claim @hydrant == (old self).hydrant_during(now)
+  claim if @hydrant == old @hydrant { identical(self, old self) }
 
   days = @plan.flush_every else return
   if now % (days * day) == routine_flush_time and @hydrant is :shut {
     @set_hydrant(:flushing(@plan.flush_minutes), now)
+  }
+}
+
+// A timed flush has a minute less to run, and any other hydrant stays as it was.
+pub spec fn a_minute_on(hydrant: Hydrant) -> Hydrant {
+  match hydrant {
+    :flushing(1) => :shut
+    :flushing(minutes) => :flushing(minutes - 1)
+    :shut | :open => hydrant
   }
 }
 
@@ -146,18 +161,14 @@ pub fn Street.receive(edit self, take water: Water, tap_liters: Size, now: Minut
   require tap_liters <= water.liters
   proved require if @plan.uses_no_water() { tap_liters == 0 }
   claim @record.flushed_liters == old @record.flushed_liters + (old water).liters - tap_liters
+  claim has_noted(old @record, @record, (old water).each_liter()[..tap_liters], now)
   claim if tap_liters == 0 { @record.is_flagged() == (old self).record.is_flagged() }
   claim if tap_liters > 0 {
     @record.is_flagged()
       == any pumped_at in (old water).each_liter()[..tap_liters] { now - pumped_at > 7 * 24 * 60 }
   }
 
-  // A timed flush has a minute less to run, and any other hydrant stays as it was.
-  claim match old @hydrant {
-    :flushing(1) => @hydrant is :shut
-    :flushing(minutes) => @hydrant is :flushing(left) and left == minutes - 1
-    :shut | :open => @hydrant == old @hydrant
-  }
+  claim @hydrant == a_minute_on(old @hydrant)
 
   @record.note_taps(water.draw(tap_liters), now)
   @record.note_hydrant(water)

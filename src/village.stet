@@ -3,10 +3,13 @@ import ./clock { Minute }
 import ./demand { Draws }
 import ./grid { Direction, Place }
 import ./history { History, period_minutes }
-import ./mains { Junction, Mains, Pipe, has_drained, has_laid, has_removed, toward }
-import ./street { Hydrant, Plan, Street, keeps_record }
+import ./mains {
+  Junction, Mains, Movement, Pipe, has_advanced, has_drained, has_laid, has_removed, toward,
+}
+import ./record { has_noted }
+import ./street { Hydrant, Plan, Street, a_minute_on, keeps_record }
 import ./tank { Levels, Tank }
-import ./water { repeated }
+import ./water { Water, repeated }
 
 // Liters since the model started.
 pub data Ledger {
@@ -63,12 +66,81 @@ pub fn Village.new(tank_capacity: Size, levels: Levels) -> Village {
   Village { ledger: Ledger { pumped: tank.water.liters }, tank }
 }
 
+// Each street's taps and hydrant were given these liters, and they're booked under those headings.
+spec fn is_booked(before: Village, after: Village, given: Draws) -> Bool {
+  given.taps.size == given.hydrants.size == before.streets.size == after.streets.size
+    and after.ledger.used == before.ledger.used + given.taps.sum()
+    and after.ledger.flushed == before.ledger.flushed + given.hydrants.sum()
+    and every at, street in before.streets {
+      after.streets[at].record.flushed_liters == street.record.flushed_liters + given.hydrants[at]
+    }
+}
+
+// The homes got what they wanted, unless the tank ran dry, and then no hydrant got any.
+spec fn is_fair(before: Village, after: Village, wanted: [Size], given: Draws) -> Bool {
+  demand.is_within(given.taps, wanted)
+    and after.ledger.unmet == before.ledger.unmet + wanted.sum() - given.taps.sum()
+    and (given.taps == wanted or (after.tank.water.liters == 0 and given.hydrants.sum() == 0))
+    and every at, street in before.streets {
+      if street.hydrant_during(before.now) is :shut { given.hydrants.get(at) == 0 }
+    }
+}
+
+// What was drawn left the front of the tank's queue, and pushed the water along each pipe.
+spec fn has_flowed(before: Village, after: Village, movement: Movement) -> Bool {
+  pumped = repeated(before.now, after.ledger.pumped - before.ledger.pumped)
+  identical(movement.pipes, before.mains.pipes)
+    and after.mains.pipes.size == movement.pipes.size
+    and movement.inflow.size == movement.draws.sum()
+    and before.tank.water.each_liter() + pumped == movement.inflow + after.tank.water.each_liter()
+    and every at, pipe in after.mains.pipes {
+      has_advanced(movement.pipes[at], pipe, mains.drawn_beyond(movement.pipes, movement.draws, at))
+        and movement.leaves(at, pipe)
+    }
+}
+
+// Each street drew what it was given, and its record follows from the liters that reached its taps.
+spec fn is_recorded(before: Village, after: Village, given: Draws, movement: Movement) -> Bool {
+  movement.draws.size
+      == given.taps.size
+      == given.hydrants.size
+      == before.streets.size
+      == after.streets.size
+    and every at, street in before.streets {
+      movement.draws[at] == given.taps[at] + given.hydrants[at]
+        and has_noted(
+          street.record,
+          after.streets[at].record,
+          movement.first_delivered(at, given.taps[at]),
+          before.now,
+        )
+    }
+}
+
+// Returns what each street's homes want in this minute.
+fn Village.taps_want(self) -> List<Size> { @streets.map(street => street.taps_want(@now)) }
+
 // Runs the model for one minute.
 pub fn Village.step(edit self) {
-  now = @now
-  for edit street in @streets { street.start_routine_flush(now) }
+  claim @now == old @now + 1 and @streets.size == old @streets.size
+  claim every at, street in old @streets {
+    @streets[at].hydrant == a_minute_on(street.hydrant_during(old @now))
+  }
+
+  claim any given: Draws, movement: Movement {
+    is_fair(old self, self, (old self).taps_want(), given)
+      and is_booked(old self, self, given)
+      and has_flowed(old self, self, movement)
+      and is_recorded(old self, self, given, movement)
+  }
+
+  // No water is thrown away while a home goes short.
+  claim @ledger.unmet == old @ledger.unmet or @ledger.flushed == old @ledger.flushed
+
+  (now, taps) = (@now, @taps_want())
+  start_routine_flushes(edit @streets, now)
   wanted = Draws {
-    taps: @streets.map(street => street.taps_want(now)),
+    taps,
     hydrants: List.filled_by(@streets.size, at => if @streets[at].hydrant is :shut {
       0
     } else {
@@ -82,9 +154,13 @@ pub fn Village.step(edit self) {
   inflow = @tank.draw(draws.sum())
   if inflow.oldest() is some(pumped_at) { @tank_history.note_age(now - pumped_at) }
 
-  for at, water in take @mains.advance(inflow, draws) {
-    @streets[at].receive(water, given.taps[at], now)
+  spec movement = Movement { pipes: @mains.pipes, draws, inflow: inflow.each_liter() }
+  outflows = @mains.advance(inflow, draws)
+  prove every at in 0..draws.size {
+    outflows[at].each_liter()[..given.taps[at]] == movement.first_delivered(at, given.taps[at])
   }
+
+  deliver(edit @streets, outflows, given.taps, now)
 
   @ledger.used += given.taps.sum()
   @ledger.flushed += given.hydrants.sum()
@@ -93,8 +169,57 @@ pub fn Village.step(edit self) {
   @now += 1
   if @now % period_minutes == 0 {
     @tank_history.end_period()
-    for edit street in @streets { street.end_period() }
+    end_periods(edit @streets)
   }
+
+  prove is_fair(old self, self, wanted.taps, given)
+  prove is_booked(old self, self, given)
+  prove has_flowed(old self, self, movement)
+  prove is_recorded(old self, self, given, movement)
+}
+
+fn start_routine_flushes(edit streets: List<Street>, now: Minute) {
+  claim streets.size == old streets.size
+  claim every at, before in old streets {
+    streets[at].plan == before.plan
+      and keeps_record(before, streets[at])
+      and streets[at].hydrant == before.hydrant_during(now)
+  }
+
+  for edit street in streets { street.start_routine_flush(now) }
+}
+
+// Gives each street the water that came out of its pipe.
+fn deliver(edit streets: List<Street>, take outflows: List<Water>, taps: [Size], now: Minute) {
+  require streets.size == outflows.size == taps.size
+  proved require every at, street in streets {
+    taps[at] <= outflows[at].liters and if street.plan.uses_no_water() { taps[at] == 0 }
+  }
+
+  claim streets.size == old streets.size
+  claim every at, before in old streets {
+    streets[at].plan == before.plan
+      and streets[at].hydrant == a_minute_on(before.hydrant)
+      and streets[at].record.flushed_liters
+        == before.record.flushed_liters + old outflows[at].liters - taps[at]
+  }
+
+  claim every at, before in old streets {
+    has_noted(before.record, streets[at].record, (old outflows[at]).each_liter()[..taps[at]], now)
+  }
+
+  for at, water in take outflows { streets[at].receive(water, taps[at], now) }
+}
+
+fn end_periods(edit streets: List<Street>) {
+  claim streets.size == old streets.size
+  claim every at, before in old streets {
+    streets[at].plan == before.plan
+      and keeps_record(before, streets[at])
+      and streets[at].hydrant == before.hydrant
+  }
+
+  for edit street in streets { street.end_period() }
 }
 
 pub fn Village.run(edit self, minutes: Size) {
