@@ -38,6 +38,13 @@ pub type Village {
   // Every liter is accounted for.
   claim @ledger.pumped
     == @tank.water.liters + @mains.held() + @ledger.used + @ledger.flushed + @ledger.drained
+  // Every flushed liter stays on a street's record until that street is dug up.
+  claim @flushed_by_streets() <= @ledger.flushed
+  claim every method except [dig_up] {
+    @ledger.flushed - @flushed_by_streets() == old @ledger.flushed - (old self).flushed_by_streets()
+  }
+
+  claim every method except [dig_up] { forgets_nothing(old @streets, @streets) }
   // Every pipe is full.
   claim every at in 0..@streets.size { @mains.pipes[at].water.liters == @streets[at].plan.volume() }
   // Only time uses or flushes water, and only works drain it.
@@ -59,6 +66,18 @@ pub type Village {
     old @streets.size <= @streets.size
       and every at in 0..old @streets.size { keeps_record(old @streets[at], @streets[at]) }
   }
+
+spec fn Village.flushed_by_streets(self) -> Int {
+  @streets.sum(street => street.record.flushed_liters)
+}
+
+// No street's oldest water or flushed total has gone down.
+spec fn forgets_nothing(before: [Street], after: [Street]) -> Bool {
+  before.size <= after.size and every at, street in before {
+    (street.record.oldest_age else -1) <= (after[at].record.oldest_age else -1)
+      and street.record.flushed_liters <= after[at].record.flushed_liters
+  }
+}
 
 // Returns a village that has only its tank.
 pub fn Village.new(tank_capacity: Size, levels: Levels) -> Village {
@@ -223,6 +242,8 @@ fn end_periods(edit streets: List<Street>) {
 }
 
 pub fn Village.run(edit self, minutes: Size) {
+  claim @now == old @now + minutes
+
   for _ in 0..minutes { @step() }
 }
 
