@@ -1,4 +1,6 @@
 // A tree of full pipes, and how water moves through it. It knows nothing of homes or hydrants.
+part proofs/mains
+
 import ./water { Water }
 
 // A place where pipes meet: the tank, or the far end of the pipe with this index.
@@ -118,6 +120,7 @@ pub fn Mains.flows(self, draws: [Size]) -> List<Size> {
 // `inflow` is the water from the tank that takes its place.
 pub fn Mains.advance(edit self, take inflow: Water, draws: [Size]) -> List<Water> {
   require draws.size == @pipes.size and inflow.liters == draws.sum()
+  proved require inflow.liters == draws.sum()
   claim result.size == draws.size and @pipes.size == draws.size
   claim every at in 0..draws.size { result[at].liters == draws[at] }
   claim every at in 0..draws.size {
@@ -132,11 +135,13 @@ pub fn Mains.advance(edit self, take inflow: Water, draws: [Size]) -> List<Water
   claim every at in 0..draws.size { movement.leaves(at, @pipes[at]) }
 
   flows = @flows(draws)
+  proof all_is_drawn_through(@pipes, draws, 0)
 
   // What has come out of each pipe so far, less what has gone on into the pipes that it feeds.
   var outflows = List<Water>()
   for at in 0..@pipes.size {
     invariant outflows.size == at and @pipes.size == draws.size
+    invariant inflow.liters == drawn_through(old @pipes, draws, :tank, at)
     invariant every done in 0..at {
       outflows[done].liters == draws[done] + drawn_through(old @pipes, draws, :end_of(done), at)
     }
@@ -224,23 +229,6 @@ pub spec fn Movement.widens(self, at: Size, after: [Pipe]) -> Bool {
     }
 }
 
-proof fn nothing_drawn(pipes: [Pipe], draws: [Size], junction: Junction, from: Int) {
-  require 0 <= from and every at in from..draws.size { draws[at] == 0 }
-  claim drawn_through(pipes, draws, junction, from) == 0
-}
-
-proof fn nothing_sent_on(movement: Movement, from: Size, end: Size) {
-  require every at in from + 1..movement.draws.size { movement.draws[at] == 0 }
-  require is_tree(movement.pipes)
-  claim movement.sent_on(:end_of(from), end) == 0
-
-  if end == 0 { return }
-  nothing_sent_on(movement, from, end - 1)
-  if end > from {
-    nothing_drawn(movement.pipes, movement.draws, :end_of(end - 1), end)
-  }
-}
-
 // Makes a pipe hold more. It draws the extra water from its feeder, and `inflow` replaces that.
 pub fn Mains.widen(edit self, at: Size, take inflow: Water) {
   require at < @pipes.size
@@ -295,6 +283,7 @@ pub spec fn has_drained(before: [Pipe], after: [Pipe], at: Size, liters: Int) ->
 // Makes a pipe hold less, and returns the water that's drained from its far end.
 pub fn Mains.narrow(edit self, at: Size, liters: Size) -> Water {
   require at < @pipes.size and liters <= @pipes[at].water.liters
+  proved require at < @pipes.size and liters <= @pipes[at].water.liters
   claim @pipes.size == old @pipes.size and @held() == (old self).held() - result.liters
   claim result.liters == liters and has_drained(old @pipes, @pipes, at, liters)
 

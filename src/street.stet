@@ -159,6 +159,7 @@ pub spec fn a_minute_on(hydrant: Hydrant) -> Hydrant {
 // it, and the hydrant throws away the rest.
 pub fn Street.receive(edit self, take water: Water, tap_liters: Size, now: Minute) {
   require tap_liters <= water.liters
+  proved require tap_liters <= water.liters
   proved require if @plan.uses_no_water() { tap_liters == 0 }
   claim @record.flushed_liters == old @record.flushed_liters + (old water).liters - tap_liters
   claim has_noted(old @record, @record, (old water).each_liter()[..tap_liters], now)

@@ -52,6 +52,7 @@ pub fn Tank.refill(edit self, now: Minute) -> Size {
 
 pub fn Tank.draw(edit self, liters: Size) -> Water {
   require liters <= @water.liters
+  proved require liters <= @water.liters
   claim result.liters == liters and @water.liters == old @water.liters - liters
   claim (old @water).each_liter() == result.each_liter() + @water.each_liter()
 

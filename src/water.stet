@@ -102,6 +102,7 @@ pub fn Water.pour(edit self, entering: Water) {
 // Removes water at the outlet, and returns it.
 pub fn Water.draw(edit self, liters: Size) -> Water {
   require liters <= @liters
+  proved require liters <= @liters
   claim result.liters == liters and @liters == old @liters - liters
   claim (old self).each_liter() == result.each_liter() + @each_liter()
 
