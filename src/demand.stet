@@ -42,6 +42,9 @@ pub fn ration(wanted: Draws, supply: Size) -> Draws {
   claim result.taps.sum() + result.hydrants.sum()
     == min(wanted.taps.sum() + wanted.hydrants.sum(), supply)
 
+  claim is_in_proportion(result.taps, wanted.taps)
+  claim is_in_proportion(result.hydrants, wanted.hydrants)
+
   // No water is thrown away while a home goes short.
   claim result.taps == wanted.taps or result.hydrants.sum() == 0
 
@@ -53,10 +56,19 @@ pub spec fn is_within(given: [Size], wanted: [Size]) -> Bool {
   given.size == wanted.size and every at in 0..given.size { given[at] <= wanted[at] }
 }
 
+// Each gets its exact part of all that's given, to within less than a liter.
+pub spec fn is_in_proportion(given: [Size], wanted: [Size]) -> Bool {
+  given.size == wanted.size and every at in 0..given.size {
+    error = given[at] * wanted.sum() - given.sum() * wanted[at]
+    error == 0 or -wanted.sum() < error < wanted.sum()
+  }
+}
+
 // Gives everyone what they want if there's enough, or else all of `supply`, in proportion.
 fn share(wanted: [Size], supply: Size) -> List<Size> {
   claim is_within(result, wanted) and result.sum() == min(wanted.sum(), supply)
   claim if wanted.sum() <= supply { result == wanted }
+  claim is_in_proportion(result, wanted)
 
   total = wanted.sum()
   if total <= supply { return copy wanted }
@@ -65,6 +77,9 @@ fn share(wanted: [Size], supply: Size) -> List<Size> {
   var shares = List<Size>(), carry = 0
   for at, liters in wanted {
     invariant 0 <= carry < total and shares.sum() * total + carry == supply * wanted[..at].sum()
+    invariant shares.size == at and every done in 0..at {
+      -total < shares[done] * total - supply * wanted[done] < total
+    }
 
     due = supply * liters + carry
     shares.push(due / total)

@@ -98,6 +98,7 @@ spec fn is_booked(before: Village, after: Village, given: Draws) -> Bool {
 // The homes got what they wanted, unless the tank ran dry, and then no hydrant got any.
 spec fn is_fair(before: Village, after: Village, wanted: [Size], given: Draws) -> Bool {
   demand.is_within(given.taps, wanted)
+    and demand.is_in_proportion(given.taps, wanted)
     and after.ledger.unmet == before.ledger.unmet + wanted.sum() - given.taps.sum()
     and (given.taps == wanted or (after.tank.water.liters == 0 and given.hydrants.sum() == 0))
     and every at, street in before.streets {
