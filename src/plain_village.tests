@@ -32,6 +32,7 @@ pub data PlainVillage {
   pumped: Int = 0,
   used: Int = 0,
   flushed: Int = 0,
+  flushed_by_dug_up: Int = 0,
   drained: Int = 0,
   unmet: Int = 0,
 }
@@ -91,6 +92,7 @@ pub fn PlainVillage.set_plan(edit self, at: Int, plan: Plan) {
 
 pub fn PlainVillage.dig_up(edit self, at: Int) {
   if @streets.any(street => street.from == @streets[at].to) { return }
+  @flushed_by_dug_up += flushed(@streets[at].log)
   @drained += @streets.remove(at).pipe.size
 }
 
@@ -190,3 +192,37 @@ pub fn PlainVillage.past_week(self, log: [Outflow]) -> List<Outflow> {
   end = @now - @now % 720
   log.filter(outflow => end - 7 * 1440 <= outflow.minute < end)
 }
+
+// Returns the report's lines below its headings, with one space between words.
+pub fn PlainVillage.report(self, names: [Text]) -> List<Text> {
+  var lines = List.filled_by(@streets.size, at => {
+    street = @streets[at]
+    week = @past_week(street.log)
+    ages = [street.tap_age, oldest_age(week), oldest_age(street.log)].map(age => in_days(age))
+    thrown_away = "{in_liters(flushed(week))} {in_liters(flushed(street.log))}"
+    flag = if street.is_flagged() { " STALE" } else { "" }
+    "{names[at]} {street.plan.homes} {ages.join(" ")} {thrown_away}{flag}"
+  })
+
+  lines.push("")
+  lines.push("Pumped in {in_liters(@pumped)}")
+  lines.push("= used at taps {in_liters(@used)}")
+  lines.push("+ flushed {in_liters(@flushed - @flushed_by_dug_up)}")
+  if @flushed_by_dug_up > 0 {
+    lines.push("+ flushed, streets dug up {in_liters(@flushed_by_dug_up)}")
+  }
+
+  lines.push("+ drained for works {in_liters(@drained)}")
+  lines.push("+ in the tank {in_liters(@tank.size)}")
+  lines.push("+ in the pipes {in_liters(@streets.sum(street => street.pipe.size))}")
+  if @unmet > 0 { lines.push("Homes went short by {in_liters(@unmet)}") }
+  lines
+}
+
+// A tenth of a day is 144 minutes, and any part of one counts as a whole.
+fn in_days(age: Int?) -> Text {
+  minutes = age else return "-"
+  "{((F64(minutes) / 144.0).ceil() / 10.0).to_fixed(1)} d"
+}
+
+fn in_liters(count: Int) -> Text { "{count.with_commas()} L" }

@@ -4,6 +4,7 @@ import ./grid { Direction }
 import ./history { History }
 import ./mains { Junction }
 import ./plain_village { Outflow, PlainVillage, flushed, oldest_age, tank_place }
+import ./report
 import ./street { Diameter, Hydrant, Plan }
 import ./tank { Levels }
 import ./village { Ledger, Village }
@@ -95,6 +96,9 @@ fn Pair.compare(self) {
     expect street.record.flushed_liters == flushed(plain.log)
     @compare_past_week(street.record.history, plain.log)
   }
+
+  printed = report.of(@real).text().lines().map(line => line.words().list().join(" "))
+  expect printed[2..] == @plain.report(@real.streets.map(street => street.name))
 }
 
 fn Pair.compare_past_week(self, history: History, log: [Outflow]) {
