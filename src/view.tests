@@ -171,6 +171,44 @@ test "r shows the report while the clock runs, and a long one scrolls" {
   expect desk.press(down.repeat(30)).contains("in the pipes")
 }
 
+// Returns whether the header, the map, the panel and the report each show a flag.
+fn Desk.flags_shown(edit self) -> List<Bool> {
+  screen = @screen()
+  is_reported = @press("r").contains("STALE")
+  @press("r")
+  is_marked = screen.contains("■!") or screen.contains("▶!")
+  [screen.contains("1 flagged"), is_marked, screen.contains("STALE"), is_reported]
+}
+
+test "every part of the screen flags a street from its taps, and not from its pipe or its past" {
+  (nowhere, everywhere) = (List.filled(4, false), List.filled(4, true))
+  var desk = one_street(Plan { homes: 0, daily_liters_per_home: 50 })
+  desk.app.village.run(8 * clock.day)
+  expect desk.flags_shown() == nowhere
+
+  // A home moves in, then uses nothing, and then draws again.
+  desk.press("\t\t+")
+  desk.wait(1s)
+  expect desk.flags_shown() == everywhere
+  desk.press("\t-")
+  expect desk.flags_shown() == nowhere
+  desk.press("+")
+  desk.wait(1s)
+  expect desk.flags_shown() == everywhere
+
+  // It takes a long flush, since the tank's water is as old.
+  desk.app.village.set_hydrant(0, :flushing(200))
+  desk.wait(1s)
+  expect desk.flags_shown() == nowhere
+}
+
+test "the screen says so when a flush leaves the taps stale" {
+  var desk = one_street(Plan { flush_minutes: 1 })
+  desk.app.village.run(8 * clock.day)
+  desk.press("f")
+  expect desk.wait(1s).contains("Last flush: 1,000 L. Taps 8.0 d → 8.1 d, which is stale.")
+}
+
 test "the clock waits while the help is open" {
   var desk = one_street()
   desk.press("?")
