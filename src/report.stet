@@ -8,6 +8,11 @@ pub data Line { text: Text, is_flagged: Bool = false }
 
 pub data Report { headings: List<Text>, lines: List<Line> }
 
+const flag = " STALE"
+
+// The room for a row on the narrowest terminal, beside its flag and a scroll bar.
+const row_columns = 80 - flag.size - 1
+
 const headings: List<List<Text>> = [
   ["", "", "At taps", "Oldest,", "Oldest,", "Flushed,", "Flushed,"],
   ["Street", "Homes", "now", "past week", "ever", "past week", "in all"],
@@ -19,7 +24,7 @@ pub fn of(village: Village) -> Report {
   for at, street in village.streets {
     is_flagged = street.record.is_flagged()
     row = rows[headings.size + at]
-    lines.push(Line { text: if is_flagged { "{row} STALE" } else { row }, is_flagged })
+    lines.push(Line { text: if is_flagged { row + flag } else { row }, is_flagged })
   }
 
   lines.push(Line { text: "" })
@@ -62,11 +67,13 @@ fn balance(village: Village) -> List<List<Text>> {
 }
 
 // Puts the first column on the left and the others on the right, each as wide as its widest cell.
+// They're two spaces apart, or one if that would push a flag off the screen.
 fn line_up(rows: [List<Text>]) -> List<Text> {
   widths = List.filled_by(rows[0].size, column => rows.map(row => row[column].size).max() else 0)
+  gap = if widths.sum() + 2 * (widths.size - 1) <= row_columns { 2 } else { 1 }
   rows.map(row => {
     var text = row[0].pad_end(widths[0])
-    for column in 1..row.size { text.add(row[column].pad_start(widths[column] + 2)) }
+    for column in 1..row.size { text.add(row[column].pad_start(widths[column] + gap)) }
     text
   })
 }

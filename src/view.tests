@@ -209,6 +209,16 @@ test "the screen says so when a flush leaves the taps stale" {
   expect desk.wait(1s).contains("Last flush: 1,000 L. Taps 8.0 d → 8.1 d, which is stale.")
 }
 
+test "a flag and a large flushed total both fit in the report at 80 columns" {
+  set_time_limit(120s)
+  var desk = one_street()
+  desk.press("d".repeat(30) + left.repeat(40) + "ao")
+  desk.app.village.run(18 * clock.week)
+  flushed = look.liters(desk.app.village.ledger.flushed)
+  screen = desk.press("r" + down.repeat(40))
+  expect screen.contains("0 L STALE") and screen.count(flushed) == 2
+}
+
 test "the clock waits while the help is open" {
   var desk = one_street()
   desk.press("?")
