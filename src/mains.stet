@@ -146,7 +146,6 @@ pub fn Mains.advance(edit self, take inflow: Water, draws: [Size]) -> List<Water
       outflows[done].liters == draws[done] + drawn_through(old @pipes, draws, :end_of(done), at)
     }
 
-    invariant every later in at..draws.size { identical(@pipes[later], old @pipes[later]) }
     invariant every later in at..draws.size { movement.sent_on(:end_of(later), at) == 0 }
     invariant movement.brings(inflow.each_liter(), :tank, movement.sent_on(:tank, at))
     invariant every done in 0..at { movement.leaves(done, @pipes[done]) }
