@@ -57,7 +57,7 @@ pub type Village {
   claim every method except [set_plan, dig_up, resize_tank] {
     @ledger.drained == old @ledger.drained
   }
-  // Each method that's let off one of these has claims of its own about what it does instead.
+  // `run` only repeats `step`. The other methods that are let off these claim what they do instead.
   claim every method except [step, run, lay, set_plan, dig_up] { identical(@mains, old @mains) }
   claim every method except [step, run, lay, set_plan, resize_tank] {
     identical(@tank.water, old @tank.water)

@@ -25,6 +25,14 @@ test "a quiet dead end goes stale, while the main that feeds it stays fresh" {
   expect village.ledger.used == 21 * 101 * 400 and village.ledger.unmet == 0
 }
 
+test "running for a while is the same as stepping through each minute" {
+  var ran = with_dead_end(Plan { ..quiet, flush_every: 1 })
+  var stepped = copy ran
+  ran.run(day + 1)
+  for _ in 0..=day { stepped.step() }
+  expect ran == stepped
+}
+
 test "a street with no homes is never flagged, however old its water is" {
   var village = with_dead_end(Plan { homes: 0 })
   village.run(2 * week)
