@@ -28,7 +28,10 @@
 - A street's homes draw exactly their daily use in any 24 hours, with peaks at breakfast and supper.
 - The pump gives 600 liters a minute. It starts at the lower refill level and stops at the upper one.
 - If the tank can't meet the draw, the homes share what there is in proportion, and then the hydrants
-  do. What homes miss is reported, and isn't made up later.
+  do. Shares are whole liters, and the fractions go to streets that were laid later. What homes miss
+  is reported, and isn't made up later.
+- Of the water that reaches a junction in one minute, its branches get the first, in the order they
+  were laid, then its taps, and last its hydrant.
 - A hydrant draws 1.5 meters a second through the narrowest pipe between it and the tank, up to 1,000
   liters a minute. Hydrants that are open together don't slow each other while the tank has water.
 - A routine flush starts at 09:00 on every nth day, counted from the model's first, unless the
@@ -42,5 +45,6 @@
   junction, so there are no loops.
 - The report's "past week" is the seven days up to the last noon or midnight. The chart reaches back
   20 weeks at most.
+- The report's columns close up when large figures would push STALE off an 80-column screen.
 - A street that's dug up leaves the report, but what it flushed stays in the balance.
 - The sample village has already run for three weeks, and its report includes them.

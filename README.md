@@ -45,24 +45,44 @@ It models age and volume, and not pressure or chlorine. Nothing is saved. NOTES.
 rules.
 
 ## What's proved
-- Whatever is done to a village, the liters pumped in equal those in the tank and pipes, plus those
-  used, flushed and drained. Which of those three a liter is booked under is only tested.
-- Water that's pushed through a pipe leaves in the order it entered, liter by liter, and each liter
-  keeps the time it was pumped.
-- As water is drawn, each pipe stays as full as it was and advances by exactly what's drawn beyond
-  it, and each street gets exactly its draw. That the right liters cross each junction is only tested.
-- In a minute when a street's taps run, it's flagged just if they were given a liter over 7 days old.
-  In a minute when they don't, its flag stays as it was, whatever the hydrant throws away.
-- When water is recorded at the taps, the street's oldest age rises to cover every liter of it, and
-  no further. What's left for the hydrant is added to its flushed total.
-- The tank never overflows.
-- Rationing gives nobody more than they asked for, holds back no water that's wanted, and gives
-  hydrants nothing while a home goes short.
+These hold for any village, in each minute and each change that's made to it. The numbers are those
+of the rules in NOTES.md. The proofs end at the model's figures, and don't cover how they're shown.
 
-That the tank and pipes never give water that they don't have is checked on every draw.
+1. **Every liter is accounted for.** The liters pumped in equal those in the tank and pipes, plus
+   those used, flushed and drained. What taps give is booked as used, what hydrants give as flushed,
+   and what works let out of a pipe or the tank as drained.
+2. **Water keeps its order and its age,** liter by liter, from the pump through the tank and across
+   every junction to the taps. A new or larger pipe fills through those same queues, and a smaller
+   pipe or tank drains from its outlet.
+3. **Every pipe is full, and advances by exactly what's drawn beyond it.** Digging up a dead end
+   leaves the other pipes' water alone. That they stay joined as they were is only tested.
+4. **Flags come from the taps.** In a minute when a street's taps run, it's flagged just if a liter
+   that reached them was over 7 days old. Nothing else changes a flag, except that a street with no
+   homes, or no daily use, never has one.
+5. **A street's record is never understated.** Its oldest age rises to that of the oldest liter at
+   its taps, and its flushed total by what its hydrant gave. Nothing else changes either, for as long
+   as the street is there. The past week's figures are only tested.
+6. **The tank never overflows,** and neither it nor a pipe is ever asked for water that it doesn't
+   have. Homes get all that they want unless the tank runs dry. Then they share in proportion, to
+   within a liter each minute, the rest is counted as short, and hydrants get nothing. How much homes
+   want, and how much an open hydrant draws, are only tested.
+
+Hydrants keep their times too. A routine flush starts at 09:00 on every nth day, and leaves an open
+hydrant alone. A timed flush shuts after its minutes, and a shut hydrant gives nothing. The pump
+starts at the lower level and gives 600 liters a minute up to the upper one, but that the village
+runs it once in every minute is only tested.
+
+## What's checked as it runs
+No water is younger than 0 minutes, no count overflows, and a street that's asked for exists. The
+program isn't proved free of panics, and the proofs are about the calls that return.
 
 ## What's only tested
-How the village joins those parts each minute, and the ages that result, are compared with models
-that follow single liters. Pipe sizes, the daily pattern of use, the pump's levels, hydrant rates,
-what a flush bought, the past week's figures, the report's text, the screen and the keys are tested
-by examples and random input. A script runs 600 streets through the built program.
+A second, plain village (src/plain_village.tests) moves one liter at a time, and shares only the daily
+pattern of use with the real one. The two run side by side through forks, works on pipes and the
+tank, routine flushes, a dry tank and water old enough to flag a street, both in set stories and
+under random changes. Every liter, flag and hydrant, the ledger and each row of the report have to
+agree.
+
+Pipe sizes, the daily pattern of use, that a long run is just one minute after another, what a flush
+bought, the screen and the keys are tested by examples and random input. A script runs 600 streets
+through the built program.
