@@ -46,6 +46,20 @@ test "homes that ask for more than the pump gives go short, and that's counted" 
   expect village.ledger.unmet > 0 and village.ledger.used + village.ledger.unmet == 5100 * 400
 }
 
+test "a small street gets its part of a long shortage, whether it was laid first or last" {
+  var village = Village.new(10_000, Levels { start: 60, stop: 90 })
+  _ = village.lay(:tank, :right, quiet)
+  _ = village.lay(:tank, :left, Plan { homes: 30_000 })
+  _ = village.lay(:tank, :up, quiet)
+  village.run(8 * day)
+
+  // The pump meets 7.2% of the demand, which is 230 of a quiet street's 3,200 liters.
+  for at in [0, 2] {
+    expect 200 <= village.mains.pipes[at].passed <= 260
+    expect village.streets[at].record.is_flagged()
+  }
+}
+
 test "a street can't end at the tank or at another street's end" {
   var village = with_dead_end(quiet)
   expect village.lay(:end_of(0), :left, quiet) is none
