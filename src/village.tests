@@ -60,6 +60,35 @@ test "a small street gets its part of a long shortage, whether it was laid first
   }
 }
 
+// `step` claims fair shares to within a liter a minute, and this is about how those errors add up.
+// If rounding favors nobody, they grow like the square root of the liters or the minutes, whichever
+// are fewer. If it favors somebody, they grow in step with them.
+test "rounding favors no street over the days of a shortage" (
+  homes: [u8; 4],
+  crowded_at: u8,
+  crowd: u16,
+) {
+  var village = Village.new(1000, Levels { start: 60, stop: 90 })
+  for at, few in homes {
+    count = if at == crowded_at % 4 { 3000 + Int(crowd) } else { few % 16 + 1 }
+    _ = village.lay(:tank, Direction.all[at], Plan { homes: count })
+  }
+
+  var exact = [0.0; 4]
+  for now in 0..2 * day {
+    wanted = village.streets.map(street => street.taps_want(now))
+    used_before = village.ledger.used
+    village.step()
+    part = F64(village.ledger.used - used_before) / F64(wanted.sum())
+    for at, liters in wanted { exact[at] += part * F64(liters) }
+  }
+
+  for at, share in exact {
+    given = village.mains.pipes[at].passed
+    expect (F64(given) - share).abs() <= 5.0 + 5.0 * min(share, F64(2 * day) / 4.0).sqrt()
+  }
+}
+
 test "a street can't end at the tank or at another street's end" {
   var village = with_dead_end(quiet)
   expect village.lay(:end_of(0), :left, quiet) is none
