@@ -28,8 +28,8 @@
 - A street's homes draw exactly their daily use in any 24 hours, with peaks at breakfast and supper.
 - The pump gives 600 liters a minute. It starts at the lower refill level and stops at the upper one.
 - If the tank can't meet the draw, the homes share what there is in proportion, and then the hydrants
-  do. Shares are whole liters, and the fractions go to streets that were laid later. What homes miss
-  is reported, and isn't made up later.
+  do. Shares are whole liters, and the streets take turns at being rounded up, so that each gets its
+  part over time. What homes miss is reported, and isn't made up later.
 - Of the water that reaches a junction in one minute, its branches get the first, in the order they
   were laid, then its taps, and last its hydrant.
 - A hydrant draws 1.5 meters a second through the narrowest pipe between it and the tank, up to 1,000

@@ -36,7 +36,7 @@ pub fn Draws.by_street(self) -> List<Size> {
 }
 
 // Decides what can be given from `supply`. Homes come before hydrants.
-pub fn ration(wanted: Draws, supply: Size) -> Draws {
+pub fn ration(wanted: Draws, supply: Size, now: Minute) -> Draws {
   claim is_within(result.taps, wanted.taps) and is_within(result.hydrants, wanted.hydrants)
   claim result.taps.sum() == min(wanted.taps.sum(), supply)
   claim result.taps.sum() + result.hydrants.sum()
@@ -48,8 +48,8 @@ pub fn ration(wanted: Draws, supply: Size) -> Draws {
   // No water is thrown away while a home goes short.
   claim result.taps == wanted.taps or result.hydrants.sum() == 0
 
-  taps = share(wanted.taps, supply)
-  Draws { hydrants: share(wanted.hydrants, supply - taps.sum()), taps }
+  taps = share(wanted.taps, supply, now)
+  Draws { hydrants: share(wanted.hydrants, supply - taps.sum(), now), taps }
 }
 
 pub spec fn is_within(given: [Size], wanted: [Size]) -> Bool {
@@ -65,7 +65,7 @@ pub spec fn is_in_proportion(given: [Size], wanted: [Size]) -> Bool {
 }
 
 // Gives everyone what they want if there's enough, or else all of `supply`, in proportion.
-fn share(wanted: [Size], supply: Size) -> List<Size> {
+fn share(wanted: [Size], supply: Size, now: Minute) -> List<Size> {
   claim is_within(result, wanted) and result.sum() == min(wanted.sum(), supply)
   claim if wanted.sum() <= supply { result == wanted }
   claim is_in_proportion(result, wanted)
@@ -73,10 +73,13 @@ fn share(wanted: [Size], supply: Size) -> List<Size> {
   total = wanted.sum()
   if total <= supply { return copy wanted }
 
-  // The fraction of a liter that one street can't be given is carried to the next.
-  var shares = List<Size>(), carry = 0
+  // The fraction of a liter that one street can't be given is carried to the next. The carry
+  // starts somewhere else in each minute, or the same streets would always be rounded down.
+  var shares = List<Size>(), carry = first_carry(total, now)
+  spec start = carry
   for at, liters in wanted {
-    invariant 0 <= carry < total and shares.sum() * total + carry == supply * wanted[..at].sum()
+    invariant 0 <= carry < total
+    invariant shares.sum() * total + carry == supply * wanted[..at].sum() + start
     invariant shares.size == at and every done in 0..at {
       -total < shares[done] * total - supply * wanted[done] < total
     }
@@ -87,4 +90,13 @@ fn share(wanted: [Size], supply: Size) -> List<Size> {
   }
 
   shares
+}
+
+// Over any run of minutes, the results spread evenly from 0 to `total`. They move on by 2378/5741
+// of that range, which is nearly √2 - 1, and so doesn't fall in step with the hours or the days.
+fn first_carry(total: Int, now: Minute) -> Int {
+  require total > 0
+  claim 0 <= result < total
+
+  total * (now % 5741 * 2378 % 5741) / 5741
 }

@@ -121,8 +121,8 @@ pub fn PlainVillage.step(edit self) {
   })
 
   rates = @streets.map(street => if street.hydrant is :shut { 0 } else { @hydrant_rate(street.to) })
-  taps = shared_out(wanted, @tank.size)
-  hydrants = shared_out(rates, @tank.size - taps.sum())
+  taps = shared_out(wanted, @tank.size, @now)
+  hydrants = shared_out(rates, @tank.size - taps.sum(), @now)
   @unmet += wanted.sum() - taps.sum()
   if taps.sum() + hydrants.sum() > 0 {
     @tank_log.push(Outflow { minute: @now, oldest_age: @now - @tank[0] })
@@ -146,14 +146,16 @@ fn PlainVillage.run_pump(edit self) {
   @is_pumping = @tank.size < top
 }
 
-// In a shortage, the first n streets together get their share of the supply, rounded down.
-fn shared_out(wanted: [Int], supply: Int) -> List<Int> {
+// In a shortage, the first n streets together get their share of the supply, plus this minute's
+// fraction of a liter, rounded down.
+fn shared_out(wanted: [Int], supply: Int, now: Int) -> List<Int> {
   total = wanted.sum()
   if total <= supply { return copy wanted }
-  List.filled_by(
-    wanted.size,
-    at => supply * wanted[..at + 1].sum() / total - supply * wanted[..at].sum() / total,
+  together = List.filled_by(
+    wanted.size + 1,
+    n => (supply * wanted[..n].sum() * 5741 + now * 2378 % 5741 * total) / (total * 5741),
   )
+  List.filled_by(wanted.size, at => together[at + 1] - together[at])
 }
 
 // At each junction the branches drink first, in the order they were laid, then the taps, and last

@@ -169,7 +169,7 @@ pub fn Village.step(edit self) {
   }
 
   @ledger.pumped += @tank.refill(now)
-  given = demand.ration(wanted, @tank.water.liters)
+  given = demand.ration(wanted, @tank.water.liters, now)
   draws = given.by_street()
   inflow = @tank.draw(draws.sum())
   if inflow.oldest() is some(pumped_at) { @tank_history.note_age(now - pumped_at) }
