@@ -209,6 +209,17 @@ test "the screen says so when a flush leaves the taps stale" {
   expect desk.wait(1s).contains("Last flush: 1,000 L. Taps 8.0 d → 8.1 d, which is stale.")
 }
 
+test "a flush gets no credit for the weeks when nobody drew water" {
+  var desk = one_street(Plan { homes: 1, flush_minutes: 1 })
+  desk.press("f")
+  expect desk.wait(1s).contains("and not stale")
+  desk.press("\t\t-")
+  desk.app.village.run(4 * clock.week)
+  expect not desk.screen().contains("d later")
+  desk.press("+")
+  expect not desk.wait(1s).contains("d later") and desk.screen().contains("Last flush: 1,000 L")
+}
+
 test "a flag and a large flushed total both fit in the report at 80 columns" {
   set_time_limit(120s)
   var desk = one_street()
