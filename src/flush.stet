@@ -15,6 +15,9 @@ pub type Outcome =
 
 pub data Flush { age_before: Size?, liters: Size = 0, outcome: Outcome = :running }
 
+// Its outcome is still open, and time is counting toward it.
+pub spec fn Flush.awaits_taps(self) -> Bool { @outcome is :untested(_) | :holding(_, _) }
+
 pub fn Flush.note_taps(edit self, age: Size, is_stale: Bool, now: Minute) {
   match @outcome {
     :untested(shut_at) => @outcome = if is_stale {

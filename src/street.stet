@@ -75,6 +75,8 @@ pub type Street {
 }
   // No water reaches the taps of a street that uses none, so it's never flagged.
   claim if @plan.uses_no_water() { @record.tap_age is none and not @record.is_flagged() }
+  // Nor is a flush judged by a time when no tap could have shown what it did.
+  claim if @plan.uses_no_water() and @record.last_flush is some(flush) { not flush.awaits_taps() }
   // Only water that arrives changes the street's figures, or the flag of one that's in use.
   claim every method except [receive] { keeps_record(old self, self) }
   claim every method except [set_plan] { @plan == old @plan }
