@@ -36,6 +36,8 @@
   liters a minute. Hydrants that are open together don't slow each other while the tank has water.
 - A routine flush starts at 09:00 on every nth day, counted from the model's first, unless the
   hydrant is open already.
+- A flush is judged by the first water at the street's taps after it, and by how long they stay
+  fresh. That ends for good if the street has no homes, or no daily use, once the hydrant is shut.
 - The clock crawls while a hydrant that was just opened by hand is running, until the speed is
   changed. It stops while a dialog is open.
 - A new or larger pipe fills from the pipe that feeds it, and the pump makes that up at once. A

@@ -12,6 +12,8 @@ pub type Outcome =
   | holding(age: Size, shut_at: Minute)
   // It had this age, and stale water was back after this long.
   | wore_off(age: Size, lasted: Size)
+  // It had this age, if there was any, and then nobody drew water, so the rest can't be told.
+  | out_of_use(Size?)
 
 pub data Flush { age_before: Size?, liters: Size = 0, outcome: Outcome = :running }
 
@@ -26,6 +28,14 @@ pub fn Flush.note_taps(edit self, age: Size, is_stale: Bool, now: Minute) {
       :holding(age, shut_at)
     }
     :holding(first_age, shut_at) => if is_stale { @outcome = :wore_off(first_age, now - shut_at) }
-    :running | :still_stale(_) | :wore_off(_, _) => {}
+    :running | :still_stale(_) | :wore_off(_, _) | :out_of_use(_) => {}
+  }
+}
+
+pub fn Flush.note_taps_unused(edit self) {
+  match @outcome {
+    :untested(_) => @outcome = :out_of_use(none)
+    :holding(age, _) => @outcome = :out_of_use(age)
+    :running | :still_stale(_) | :wore_off(_, _) | :out_of_use(_) => {}
   }
 }

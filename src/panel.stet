@@ -85,6 +85,8 @@ fn describe(flush: Flush, now: Minute) -> Text {
     :holding(age, shut_at) =>
       "{change} {look.days(age)}, and not stale {look.days(now - shut_at)} later."
     :wore_off(age, lasted) => "{change} {look.days(age)}, but stale {look.days(lasted)} later."
+    :out_of_use(some(age)) => "{change} {look.days(age)}, and then out of use."
+    :out_of_use(none) => "Last flush: {liters}. No tap was in use to show what it bought."
   }
 }
 

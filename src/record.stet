@@ -85,11 +85,13 @@ pub fn Record.note_hydrant_shut(edit self, now: Minute) {
   if edit @last_flush is some(flush) { flush.outcome = :untested(now) }
 }
 
-// Once nobody draws from a street, no water reaches its taps, so there's nothing to flag.
+// Once nobody draws from a street, no water reaches its taps, so there's nothing to flag, and
+// nothing to judge a flush by.
 pub fn Record.note_taps_unused(edit self) {
   claim @tap_age is none and not @is_flagged()
 
   @tap_age = none
+  if edit @last_flush is some(flush) { flush.note_taps_unused() }
 }
 
 pub fn Record.end_period(edit self) { @history.end_period() }

@@ -121,6 +121,7 @@ pub fn Street.set_hydrant(edit self, hydrant: Hydrant, now: Minute) {
 
   if @hydrant is :shut and hydrant is not :shut { @record.note_hydrant_opened() }
   if @hydrant is not :shut and hydrant is :shut { @record.note_hydrant_shut(now) }
+  if @plan.daily_liters() == 0 { @record.note_taps_unused() }
   @hydrant = hydrant
 }
 

@@ -217,7 +217,17 @@ test "a flush gets no credit for the weeks when nobody drew water" {
   desk.app.village.run(4 * clock.week)
   expect not desk.screen().contains("d later")
   desk.press("+")
-  expect not desk.wait(1s).contains("d later") and desk.screen().contains("Last flush: 1,000 L")
+  expect not desk.wait(1s).contains("d later")
+  expect desk.screen().contains("Last flush: 1,000 L. Taps - → 0.1 d, and then out of use.")
+}
+
+test "a flush of an empty street isn't judged by the water that a home gets weeks later" {
+  var desk = one_street(Plan { homes: 0, flush_minutes: 1 })
+  desk.press("f")
+  desk.app.village.run(4 * clock.week)
+  desk.press("\t\t+")
+  expect desk.wait(1s).contains("Last flush: 1,000 L. No tap was in use to show what it bought.")
+  expect desk.screen().contains("1 flagged")
 }
 
 test "a flag and a large flushed total both fit in the report at 80 columns" {
