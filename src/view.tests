@@ -162,6 +162,12 @@ test "a hydrant that's opened by hand runs until it's shut, at any speed" {
   expect desk.press(left + "f").contains("The tank has no hydrant")
 }
 
+test "a flush stays in slow motion when a second hydrant is opened and shut" {
+  var desk = one_street()
+  desk.press("fdoo")
+  expect desk.wait(1s).contains("3 min/s") and desk.app.village.streets[0].hydrant is :flushing(_)
+}
+
 test "r shows the report while the clock runs, and a long one scrolls" {
   var desk = one_street()
   expect desk.press("r").contains("Pumped in")
