@@ -25,9 +25,9 @@ pub data App {
   tank_setting: TankSetting = :capacity,
   speed: Speed = :trot,
   is_paused: Bool = false,
-  // Where a hydrant was opened by hand. The clock crawls until it shuts, or a flush would be over
+  // Where hydrants were opened by hand. The clock crawls until they shut, or a flush would be over
   // before it was seen.
-  watched: Place? = none,
+  watched: List<Place> = [],
   dialog: Dialog? = none,
   // Why the last key was refused. It stays until the next key.
   notice: Text = "",
@@ -40,22 +40,21 @@ pub fn App.new(take village: Village) -> App {
 }
 
 pub fn App.pace(self) -> Speed {
-  if @is_watching() { :crawl } else { @speed }
+  if @watched.any(place => is_open_at(@village, place)) { :crawl } else { @speed }
 }
 
-fn App.is_watching(self) -> Bool {
-  place = @watched else return false
-  @village.junction_at(place) is some(:end_of(at)) and @village.streets[at].hydrant is not :shut
+fn is_open_at(village: Village, place: Place) -> Bool {
+  village.junction_at(place) is some(:end_of(at)) and village.streets[at].hydrant is not :shut
 }
 
 pub fn App.beat(edit self) {
+  @watched.retain(place => is_open_at(@village, place))
   @village.run(@pace().minutes)
-  if not @is_watching() { @watched = none }
 }
 
 pub fn App.change_speed(edit self, by: Int) {
   @speed = Speed.all.get(Int(@pace()) + by) else return
-  @watched = none
+  @watched.clear()
 }
 
 // Moves the cursor to the nearest junction on that side, and prefers one that's straight ahead.
@@ -128,5 +127,5 @@ fn App.hydrant_at_cursor(edit self) -> Size? {
 
 fn App.set_hydrant(edit self, at: Size, hydrant: Hydrant) {
   @village.set_hydrant(at, hydrant)
-  if hydrant is not :shut { @watched = @village.streets[at].place }
+  if hydrant is not :shut { @watched.push_unique(@village.streets[at].place) }
 }
