@@ -162,6 +162,14 @@ test "a hydrant that's opened by hand runs until it's shut, at any speed" {
   expect desk.press(left + "f").contains("The tank has no hydrant")
 }
 
+test "the screen doesn't promise a hydrant more than a dry tank gives it" {
+  var desk = one_street(Plan { homes: 0 })
+  desk.press("o")
+  desk.app.village.run(clock.day)
+  expect shows(desk.screen(), "Hydrant, OPEN 600 L/min")
+  expect desk.press("d").contains("Press f to throw away up to 10,000 L, and see what that buys.")
+}
+
 test "a flush stays in slow motion when a second hydrant is opened and shut" {
   var desk = one_street()
   desk.press("fdoo")
