@@ -170,6 +170,22 @@ test "the screen doesn't promise a hydrant more than a dry tank gives it" {
   expect desk.press("d").contains("Press f to throw away up to 10,000 L, and see what that buys.")
 }
 
+test "an open hydrant's flow on the panel is what its street's flushed total just rose by" (
+  diameter: street.Diameter,
+  homes: u16,
+  has_rival: Bool,
+  minutes: u8,
+) {
+  var desk = one_street(Plan { diameter, homes: homes % 8000 })
+  desk.app.village.resize_tank(10_000)
+  desk.press(if has_rival { "do" + left + "o" } else { "o" })
+  desk.app.village.run(minutes)
+  before = desk.app.village.streets[0].record.flushed_liters
+  desk.app.village.step()
+  liters = desk.app.village.streets[0].record.flushed_liters - before
+  expect shows(desk.screen(), "Hydrant, OPEN {liters.with_commas()} L/min")
+}
+
 test "a flush stays in slow motion when a second hydrant is opened and shut" {
   var desk = one_street()
   desk.press("fdoo")
