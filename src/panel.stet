@@ -34,10 +34,12 @@ fn street_lines(app: App, at: Size) {
     line("At the taps", look.days_if_any(street.record.tap_age))
   }
 
-  line(
-    if street.hydrant is :shut { "Hydrant, shut" } else { "Hydrant, OPEN" },
-    "{look.liters(app.village.hydrant_flow(at))}/min",
-  )
+  full_flow = app.village.hydrant_flow(at)
+  if street.hydrant is :shut {
+    line("Hydrant, shut", "{look.liters(full_flow)}/min")
+  } else {
+    line("Hydrant, OPEN", "{look.liters(street.record.hydrant_liters else full_flow)}/min")
+  }
 }
 
 fn tank_lines(app: App) {
@@ -70,7 +72,7 @@ pub fn flush_line(app: App) {
 
   liters = app.village.hydrant_flow(at) * street.plan.flush_minutes
   ui.label(
-    "Never flushed. Press f to throw away {look.liters(liters)}, and see what that buys.",
+    "Never flushed. Press f to throw away up to {look.liters(liters)}, and see what that buys.",
     style: look.muted,
   )
 }

@@ -13,6 +13,8 @@ pub type Record {
   // The age of the oldest liter that the taps have ever given.
   pub readonly oldest_age: Size? = none,
   pub readonly flushed_liters: Size = 0,
+  // What the hydrant gave in the latest minute, or none if it has only just been opened.
+  pub readonly hydrant_liters: Size? = none,
   pub readonly last_flush: Flush? = none,
   pub readonly history: History = History.new(),
 }
@@ -75,11 +77,15 @@ pub fn Record.note_hydrant(edit self, water: Water) {
   claim @flushed_liters == old @flushed_liters + water.liters
 
   @flushed_liters += water.liters
+  @hydrant_liters = water.liters
   @history.note_flushed(water.liters)
   if edit @last_flush is some(flush) { flush.liters += water.liters }
 }
 
-pub fn Record.note_hydrant_opened(edit self) { @last_flush = Flush { age_before: @tap_age } }
+pub fn Record.note_hydrant_opened(edit self) {
+  @hydrant_liters = none
+  @last_flush = Flush { age_before: @tap_age }
+}
 
 pub fn Record.note_hydrant_shut(edit self, now: Minute) {
   if edit @last_flush is some(flush) { flush.outcome = :untested(now) }

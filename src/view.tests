@@ -137,7 +137,7 @@ test "starting over asks first" {
 
 test "a flush runs in slow motion, and then the screen follows what it bought" {
   var desk = Desk.new(App.new(sample.lived_in()))
-  expect desk.screen().contains("Press f to throw away 10,000 L")
+  expect desk.screen().contains("Press f to throw away up to 10,000 L")
   desk.press("f")
 
   // The beat that was already due comes after 100 ms, and four slow ones follow it.
