@@ -7,6 +7,8 @@ import ./look
 // The room on the left for the title and the scale.
 const margin = 15
 
+const week_mark = "┴wk "
+
 // `title` has a line for each of the first rows.
 pub fn draw(edit frame: Frame, title: [Str], history: History, now: Minute) {
   // The bars have all the rows above the axis.
@@ -25,13 +27,15 @@ pub fn draw(edit frame: Frame, title: [Str], history: History, now: Minute) {
   first_period = now / period_minutes + 1 - periods.size
   first_column = frame.columns - periods.size
   for at in 0..periods.size {
-    if (first_period + at) % periods_per_week == 0 {
-      frame.put(
-        first_column + at,
-        rows,
-        "┴wk {(first_period + at) / periods_per_week + 1}",
-        look.muted,
-      )
+    if (first_period + at) % periods_per_week != 0 { continue }
+    frame.put(first_column + at, rows, week_mark, look.muted)
+
+    // A number that lost a digit to the edge or a flush's mark would read as another week.
+    number = "{(first_period + at) / periods_per_week + 1}"
+    start = at + week_mark.char_count()
+    end = start + number.size
+    if end <= periods.size and periods[start..end].all(period => period.flushed_liters == 0) {
+      frame.put(first_column + start, rows, number, look.muted)
     }
   }
 
