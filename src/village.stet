@@ -66,6 +66,17 @@ pub type Village {
     old @streets.size <= @streets.size
       and every at in 0..old @streets.size { keeps_record(old @streets[at], @streets[at]) }
   }
+  // What the trainee chose stays as she left it, and only time or her hand moves a hydrant.
+  claim every method except [set_tank_levels] { @tank.levels == old @tank.levels }
+  claim every method except [resize_tank] { @tank.capacity == old @tank.capacity }
+  claim every method except [set_plan, dig_up] {
+    old @streets.size <= @streets.size
+      and every at in 0..old @streets.size { @streets[at].plan == old @streets[at].plan }
+  }
+  claim every method except [step, run, set_hydrant, dig_up] {
+    old @streets.size <= @streets.size
+      and every at in 0..old @streets.size { @streets[at].hydrant == old @streets[at].hydrant }
+  }
 
 spec fn Village.flushed_by_streets(self) -> Int {
   @streets.sum(street => street.record.flushed_liters)
@@ -261,6 +272,11 @@ pub fn Village.hydrant_flow(self, at: Size) -> Size {
 }
 
 pub fn Village.set_hydrant(edit self, at: Size, hydrant: Hydrant) {
+  claim @streets.size == old @streets.size
+  claim every other, street in old @streets {
+    @streets[other].hydrant == if other == at { hydrant } else { street.hydrant }
+  }
+
   @streets[at].set_hydrant(hydrant, @now)
 }
 
@@ -328,6 +344,7 @@ spec fn is_fitted(before: Village, pipes: [Pipe], after: Village, at: Size) -> B
 pub fn Village.set_plan(edit self, at: Size, plan: Plan) {
   require at < @streets.size
   claim @streets.size == old @streets.size and @streets[at].plan == plan
+  claim every other, street in old @streets { other == at or @streets[other].plan == street.plan }
   claim is_fitted(old self, old @mains.pipes, self, at)
 
   @streets[at].set_plan(plan)
@@ -357,11 +374,15 @@ pub fn Village.dig_up(edit self, at: Size) -> Bool {
   true
 }
 
-pub fn Village.set_tank_levels(edit self, levels: Levels) { @tank.set_levels(levels) }
+pub fn Village.set_tank_levels(edit self, levels: Levels) {
+  claim @tank.levels == levels
+
+  @tank.set_levels(levels)
+}
 
 pub fn Village.resize_tank(edit self, capacity: Size) {
   spec surplus = max(old @tank.water.liters - capacity, 0)
-  claim @ledger.drained == old @ledger.drained + surplus
+  claim @tank.capacity == capacity and @ledger.drained == old @ledger.drained + surplus
   claim @tank.water.each_liter() == (old @tank.water).each_liter()[surplus..]
 
   @ledger.drained += @tank.resize(capacity)
