@@ -291,11 +291,18 @@ pub fn Mains.narrow(edit self, at: Size, liters: Size) -> Water {
 
 pub fn Mains.is_dead_end(self, at: Size) -> Bool { @pipes.all(pipe => pipe.feeder != :end_of(at)) }
 
-// Pipe `at` is gone, and the others hold the water that they did.
+// Pipe `at` is gone, and the others hold the water that they did, and are fed by the same pipes.
 pub spec fn has_removed(before: [Pipe], after: [Pipe], at: Size) -> Bool {
   at < before.size == after.size + 1 and every other in 0..after.size {
     identical(after[other].water, before.without(at)[other].water)
+      and is_same_junction(before.without(at)[other].feeder, after[other].feeder, at)
   }
+}
+
+// They name one junction, before and after the pipe with index `removed` was taken out of the list.
+spec fn is_same_junction(before: Junction, after: Junction, removed: Size) -> Bool {
+  :end_of(at) = after else return before is :tank
+  before is :end_of(was_at) and was_at == if at < removed { at } else { at + 1 }
 }
 
 // Removes a dead end, and returns the water that it held. Later pipes move down by one index.
