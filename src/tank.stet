@@ -27,18 +27,22 @@ pub fn Tank.new(capacity: Size, levels: Levels, now: Minute) -> Tank {
   Tank { capacity, levels, water: Water.fresh(capacity * levels.stop / 100, now) }
 }
 
+// The pump gave these liters in a minute, and was left on or off. From the lower level, it gives
+// 600 liters a minute until one more would pass the upper.
+pub spec fn has_pumped(before: Tank, liters: Int, is_left_on: Bool) -> Bool {
+  runs = before.is_pumping or before.water.liters * 100 <= before.capacity * before.levels.start
+  (held, top) = (before.water.liters + liters, before.capacity * before.levels.stop)
+  0 <= liters <= 600
+    and (liters == 0 or (runs and held * 100 <= top))
+    and is_left_on == (runs and (held + 1) * 100 <= top)
+    and (liters == 600 or not is_left_on)
+}
+
 // Runs the pump for a minute if the level calls for it, and returns how many liters it added.
 pub fn Tank.refill(edit self, now: Minute) -> Size {
   claim @water.liters == old @water.liters + result
-  claim result <= pump_liters_per_minute
-  claim if result > 0 { @water.liters * 100 <= @capacity * @levels.stop }
   claim @water.each_liter() == (old @water).each_liter() + repeated(now, result)
-
-  // From the lower level, it gives 600 liters a minute until one more would pass the upper.
-  spec runs = old @is_pumping or old @water.liters * 100 <= old @capacity * old @levels.start
-  claim if not runs { result == 0 }
-  claim @is_pumping == (runs and (@water.liters + 1) * 100 <= @capacity * @levels.stop)
-  claim if @is_pumping { result == 600 }
+  claim has_pumped(old self, result, @is_pumping)
 
   if @water.liters <= @capacity * @levels.start / 100 { @is_pumping = true }
   if not @is_pumping { return 0 }

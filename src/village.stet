@@ -8,7 +8,7 @@ import ./mains {
 }
 import ./record { has_noted }
 import ./street { Hydrant, Plan, Street, a_minute_on, keeps_record }
-import ./tank { Levels, Tank }
+import ./tank { Levels, Tank, has_pumped }
 import ./water { Water, repeated }
 
 // Liters since the model started.
@@ -154,6 +154,7 @@ fn Village.taps_want(self) -> List<Size> { @streets.map(street => street.taps_wa
 // Runs the model for one minute.
 pub fn Village.step(edit self) {
   claim @now == old @now + 1 and @streets.size == old @streets.size
+  claim has_pumped(old @tank, @ledger.pumped - old @ledger.pumped, @tank.is_pumping)
   claim every at, street in old @streets {
     @streets[at].hydrant == a_minute_on(street.hydrant_during(old @now))
   }
