@@ -7,6 +7,14 @@
 - **How old is too old?** The spec gives no age. A street is flagged above 7 days.
 - **Where are a street's taps?** Here they're all at its far end, with its hydrant. That's the worst
   case for the street, and keeps each pipe a single queue.
+- **Who gets which water at a junction?** Of what reaches it in one minute, its branches get the
+  first, in the order they were laid, then its taps, and last its hydrant. So two streets that are
+  alike can briefly differ by a day or so in the age at their taps. Dealing out each parcel in
+  proportion would keep them closer.
+- **Should refilling from 0% leave homes short?** The pump looks at the level once a minute, so they
+  miss a few liters each time the tank empties. It could start within that minute instead.
+- **Do works count as flushing?** Widening a pipe and narrowing it again throws away its oldest
+  water. That's in the balance as drained, and isn't on the street's row, where it could be.
 
 ## Rules that must always hold
 1. Every whole liter is accounted for: all that was pumped in is in the tank or a pipe, or was used
@@ -30,8 +38,6 @@
 - If the tank can't meet the draw, the homes share what there is in proportion, and then the hydrants
   do. Shares are whole liters, and the streets take turns at being rounded up, so that each gets its
   part over time. What homes miss is reported, and isn't made up later.
-- Of the water that reaches a junction in one minute, its branches get the first, in the order they
-  were laid, then its taps, and last its hydrant.
 - A hydrant draws 1.5 meters a second through the narrowest pipe between it and the tank, up to 1,000
   liters a minute. Hydrants that are open together don't slow each other while the tank has water.
 - The panel shows what an open hydrant gave in the latest minute, and the most that a shut one could.
@@ -48,6 +54,7 @@
   junction, so there are no loops.
 - The report's "past week" is the seven days up to the last noon or midnight. The chart reaches back
   20 weeks at most.
-- The report's columns close up when large figures would push STALE off an 80-column screen.
+- The report's columns close up when large figures would push STALE off an 80-column screen. The
+  word can still be cut short there, by ages of 1,000 days beside years of flushing.
 - A street that's dug up leaves the report, but what it flushed stays in the balance.
 - The sample village has already run for three weeks, and its report includes them.

@@ -55,7 +55,7 @@ of the rules in NOTES.md. The proofs end at the model's figures, and don't cover
    every junction to the taps. A new or larger pipe fills through those same queues, and a smaller
    pipe or tank drains from its outlet.
 3. **Every pipe is full, and advances by exactly what's drawn beyond it.** Digging up a dead end
-   leaves the other pipes' water alone. That they stay joined as they were is only tested.
+   leaves the other pipes joined as they were, with the water that they had.
 4. **Flags come from the taps.** In a minute when a street's taps run, it's flagged just if a liter
    that reached them was over 7 days old. Nothing else changes a flag, except that a street with no
    homes, or no daily use, never has one.
@@ -65,12 +65,13 @@ of the rules in NOTES.md. The proofs end at the model's figures, and don't cover
 6. **The tank never overflows,** and neither it nor a pipe is ever asked for water that it doesn't
    have. Homes get all that they want unless the tank runs dry. Then they share in proportion, to
    within a liter each minute, the rest is counted as short, and hydrants get nothing. How much homes
-   want, and how much an open hydrant draws, are only tested.
+   want, how much an open hydrant draws, and that the rounding evens out over days are only tested.
 
 Hydrants keep their times too. A routine flush starts at 09:00 on every nth day, and leaves an open
 hydrant alone. A timed flush shuts after its minutes, and a shut hydrant gives nothing. The pump
-starts at the lower level and gives 600 liters a minute up to the upper one, but that the village
-runs it once in every minute is only tested.
+starts in a minute that begins at or below the lower level, and gives 600 liters a minute up to the
+upper one. A change to a street's settings, the tank's or a hydrant takes effect, and leaves all the
+others alone. No flush goes on being judged while its street uses no water.
 
 ## What's checked as it runs
 No water is younger than 0 minutes, no count overflows, and a street that's asked for exists. The
@@ -84,5 +85,5 @@ under random changes. Every liter, flag and hydrant, the ledger and each row of 
 agree.
 
 Pipe sizes, the daily pattern of use, that a long run is just one minute after another, what a flush
-bought, the screen and the keys are tested by examples and random input. A script runs 600 streets
-through the built program.
+bought, the clock's pace, the screen and the keys are tested by examples and random input. A script
+runs 600 streets through the built program.
