@@ -1,20 +1,7 @@
 # Notes
 
 ## Open questions
-- **Does the tank mix?** The spec orders the water in pipes, and is silent about the tank. Here the
-  tank is first in, first out too, so every liter keeps its true age. A stirred tank would give the
-  same average age, with smoother swings.
-- **How old is too old?** The spec gives no age. A street is flagged above 7 days.
-- **Where are a street's taps?** Here they're all at its far end, with its hydrant. That's the worst
-  case for the street, and keeps each pipe a single queue.
-- **Who gets which water at a junction?** Of what reaches it in one minute, its branches get the
-  first, in the order they were laid, then its taps, and last its hydrant. So two streets that are
-  alike can briefly differ by a day or so in the age at their taps. Dealing out each parcel in
-  proportion would keep them closer.
-- **Should refilling from 0% leave homes short?** The pump looks at the level once a minute, so they
-  miss a few liters each time the tank empties. It could start within that minute instead.
-- **Do works count as flushing?** Widening a pipe and narrowing it again throws away its oldest
-  water. That's in the balance as drained, and isn't on the street's row, where it could be.
+None.
 
 ## Rules that must always hold
 1. Every whole liter is accounted for: all that was pumped in is in the tank or a pipe, or was used
@@ -27,8 +14,19 @@
    away.
 6. The tank never overflows, and never gives water that it doesn't have. A hydrant gets nothing
    while a home goes short.
+7. A trial never changes the village, and its figures are exactly what running that village through
+   those weeks would give.
+8. A village that's gone back to, or reopened, runs on exactly as the kept one would have.
+9. No file opens a village that breaks one of these rules.
 
 ## Other rules
+- The tank doesn't mix. It's first in, first out like a pipe, so every liter keeps its true age.
+- Water is stale, and flags a street, above 7 days.
+- A street's taps are all at its far end, with its hydrant.
+- Of what reaches a junction in one minute, its branches get the first, in the order they were laid,
+  then its taps, and last its hydrant. So two streets that are alike can briefly differ in age.
+- The pump looks at the level once a minute, so refilling from 0% leaves homes a few liters short
+  each time the tank empties.
 - Age counts from the minute that the pump delivered a liter. Ages are shown rounded up to a tenth
   of a day.
 - A flag follows the oldest liter in the latest minute when the street's taps ran. It goes at once if
@@ -49,7 +47,7 @@
   changed. It stops while a dialog is open.
 - A new or larger pipe fills from the pipe that feeds it, and the pump makes that up at once. A
   smaller pipe or tank drains its surplus from the outlet, and a pipe that's dug up drains it all.
-  That water is "drained for works", and isn't counted as flushing.
+  That water is "drained for works", and isn't counted as flushing or put on the street's row.
 - A street joins two neighboring places on the map, whatever its length. It can't end at another
   junction, so there are no loops.
 - The report's "past week" is the seven days up to the last noon or midnight. The chart reaches back
@@ -58,3 +56,23 @@
   word can still be cut short there, by ages of 1,000 days beside years of flushing.
 - A street that's dug up leaves the report, but what it flushed stays in the balance.
 - The sample village has already run for three weeks, and its report includes them.
+
+### Keeping
+- There's always one kept village, at first the one that the program opened on. Only `k` replaces it.
+- Going back pauses the clock and leaves its speed alone. The cursor keeps its place on the map, or
+  else goes to the tank. A hydrant that's running in a kept village doesn't make the clock crawl.
+- A file's village opens paused. If there's no such file, the sample opens running, as with no name.
+- Only `k` writes the file. If that fails, the file stays as it was, and the village is still kept
+  until she quits.
+- A file that can't be read, or isn't a whole and sound village, is refused with exit status 1.
+
+### Trials
+- A trial runs a copy of the village for eight weeks from that minute, and measures the last four.
+- Each liter is judged stale by its own age at the tap. A share is of the liters that taps gave,
+  rounded up to a whole percent. Where no tap ran, the share and the age are "-".
+- The clock stops during a trial and on the Trials page. While a trial runs, Esc abandons it, `q`
+  quits without it, and other keys do nothing.
+- The latest six trials are listed. They outlast `k` and `b`, aren't saved, and are cleared with
+  their numbering by starting over.
+- A street's place, by which trials match it, is its far end, whatever its name or its feeder.
+- Stepping through streets on the Trials page leaves the map's cursor alone.
