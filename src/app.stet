@@ -15,10 +15,12 @@ pub table Speed | title: Str  | beat: Duration | minutes: Size {
 }
 
 pub type Page = map | report
-pub type Dialog = start_over | help
+pub type Dialog = start_over | go_back | help
 
 pub data App {
   village: Village,
+  // It's frozen, since the whole App is copied at every key and beat.
+  kept: Frozen<Village>,
   page: Page = :map,
   cursor: Junction = :tank,
   street_setting: StreetSetting = :diameter,
@@ -29,14 +31,45 @@ pub data App {
   // before it was seen.
   watched: List<Place> = [],
   dialog: Dialog? = none,
-  // Why the last key was refused. It stays until the next key.
+  // What the last key did, or why it was refused. It stays until the next key.
   notice: Text = "",
 }
 
 // Starts with the cursor on the street whose taps give the oldest water.
 pub fn App.new(take village: Village) -> App {
+  claim identical(result.village, old village) and identical(result.kept.value, old village)
+
   worst = village.streets.find_max_by(street => street.record.tap_age else 0)
-  App { village, cursor: if worst is some(at) { :end_of(at) } else { :tank } }
+  App {
+    village,
+    kept: Frozen.of(village),
+    cursor: if worst is some(at) { :end_of(at) } else { :tank },
+  }
+}
+
+pub fn App.start_over(edit self, take village: Village) {
+  claim identical(@kept, old @kept)
+
+  self = App { ..App.new(village), kept: @kept }
+}
+
+pub fn App.keep(edit self) {
+  claim identical(@kept.value, old @village) and identical(@village, old @village)
+
+  @kept = Frozen.of(@village)
+  @notice = "Kept, but only until you quit. Start with a file's name to keep it for longer."
+}
+
+pub fn App.go_back(edit self) {
+  claim identical(@village, old @kept.value) and identical(@kept, old @kept) and @is_paused
+  claim @cursor is :tank or @village.place_of(@cursor) == (old @village).place_of(old @cursor)
+
+  place = @village.place_of(@cursor)
+  @village = @kept.value
+  @cursor = @village.junction_at(place) else :tank
+  @is_paused = true
+  @watched.clear()
+  @dialog = none
 }
 
 pub fn App.pace(self) -> Speed {

@@ -31,6 +31,7 @@ pub fn show(edit app: App) {
   common_keys(edit app)
   match app.dialog {
     some(:start_over) => start_over_dialog(edit app)
+    some(:go_back) => go_back_dialog(edit app)
     some(:help) => help_dialog(edit app)
     none => {}
   }
@@ -38,7 +39,12 @@ pub fn show(edit app: App) {
 
 fn map_page(edit app: App) {
   ui.row(height: :fill, () => {
-    ui.canvas((edit frame) => map.draw(edit frame, app.village, app.cursor))
+    // These keys are beside the panel, since it has no row to spare at 80 by 24.
+    ui.column(width: :fill, () => {
+      key_line([("k", "keep"), ("b", "go back")])
+      ui.canvas((edit frame) => map.draw(edit frame, app.village, app.cursor))
+    })
+
     panel.show(app)
   })
 
@@ -102,6 +108,8 @@ fn map_keys(edit app: App) {
   if ui.is_pressed(:char('x')) { app.dig_up() }
   if ui.is_pressed(:char('r')) { app.page = :report }
   if ui.is_pressed(:char('n')) { app.dialog = :start_over }
+  if ui.is_pressed(:char('k')) { app.keep() }
+  if ui.is_pressed(:char('b')) { app.dialog = :go_back }
   if ui.is_pressed(:tab) { app.choose_setting(1) }
   if ui.is_pressed(:tab, mods: :shift) { app.choose_setting(-1) }
   if ui.is_pressed(:char('-')) { app.turn_setting(:down) }
@@ -118,10 +126,21 @@ fn common_keys(edit app: App) {
 
 fn start_over_dialog(edit app: App) {
   ui.dialog("start over", "Start over?", width: :fixed(56), gap: 1, () => {
-    ui.text("This village and its report will be lost.")
+    ui.text("This village and its report will be lost. The kept village stays.")
     key_line([("b", "blank sheet"), ("v", "sample village"), ("esc", "keep this one")])
-    if ui.is_pressed(:char('b')) { app = App.new(sample.blank()) }
-    if ui.is_pressed(:char('v')) { app = App.new(sample.lived_in()) }
+    if ui.is_pressed(:char('b')) { app.start_over(sample.blank()) }
+    if ui.is_pressed(:char('v')) { app.start_over(sample.lived_in()) }
+    if ui.is_pressed(:escape) { app.dialog = none }
+  })
+}
+
+fn go_back_dialog(edit app: App) {
+  ui.dialog("go back", "Go back?", width: :fixed(56), gap: 1, () => {
+    ui.text(
+      "The kept village is at {look.date(app.kept.now)}.\nThis one and its report will be lost."
+    )
+    key_line([("y", "go back"), ("esc", "stay here")])
+    if ui.is_pressed(:char('y')) { app.go_back() }
     if ui.is_pressed(:escape) { app.dialog = none }
   })
 }
@@ -141,6 +160,8 @@ const help = """
     3. Narrow its pipe instead, and see what its hydrant can still give.
     4. Lower the tank's refill levels, which freshens every street but
        leaves less water in reserve.
+
+  k keeps the village, and b goes back to it, which undoes a remedy.
   """
 
 fn help_dialog(edit app: App) {

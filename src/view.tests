@@ -307,3 +307,59 @@ test "the README's tour: a narrower pipe nearly clears the worst street, and a l
   expect record.history.past_week().oldest_age is some(age) and age <= 7 * clock.day
   expect record.flushed_liters == 0
 }
+
+const escape = "\x1b"
+
+// The sample, paused at Week 4, Mon 00:00 with the cursor on Quarry Rd, and kept.
+fn kept_sample() -> Desk {
+  var desk = Desk.new(App.new(sample.lived_in()))
+  desk.press(" k")
+  desk
+}
+
+test "b asks, and then y undoes a remedy and the week that followed it" {
+  var desk = kept_sample()
+  expect desk.screen().contains("only until you quit")
+  desk.press("---f ")
+  desk.app.village.run(clock.week)
+  changed = desk.app.village
+  expect desk.press("b").contains("The kept village is at Week 4, Mon 00:00.")
+  desk.wait(1s)
+  expect not desk.press(escape).contains("Go back?")
+  expect desk.app.village == changed and not desk.app.is_paused
+
+  screen = desk.press("by")
+  expect screen.contains("Week 4, Mon 00:00  PAUSED") and screen.contains("Quarry Rd")
+  expect shows(screen, "Pipe - 150 mm +") and shows(screen, "At the taps 16.0 d")
+  balance = desk.press("r")
+  expect shows(balance, "Pumped in 1,163,378 L") and shows(balance, "+ flushed 0 L")
+  expect shows(balance, "+ drained for works 0 L") and desk.app.village == sample.lived_in()
+}
+
+test "the kept village is the first until k replaces it, and starting over leaves it alone" {
+  var desk = one_street()
+  first = desk.app.village
+  desk.press("ddnvby")
+  expect desk.app.village == first
+  desk.press("sfk")
+  second = desk.app.village
+  desk.press("xbynbby")
+  expect desk.app.village == second and second != first
+}
+
+test "going back leaves the cursor at its place on the map, or else on the tank" {
+  var desk = kept_sample()
+  desk.press("xs")
+  expect desk.app.cursor == :end_of(11)
+  desk.press("by")
+  expect desk.app.cursor == :end_of(9)
+  desk.press("sby")
+  expect desk.app.cursor is :tank
+}
+
+test "a hydrant that was opened before going back doesn't slow the kept village's routine flush" {
+  var desk = one_street(Plan { flush_every: 1 })
+  desk.app.village.run(9 * clock.hour + 1)
+  expect desk.press("kf").contains("3 min/s")
+  expect desk.press("by ").contains("6 hours/s") and desk.screen().contains("≈OPEN≈")
+}
