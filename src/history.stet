@@ -1,9 +1,10 @@
 // The last few months at one place in the network, half a day at a time.
+import json { Json }
 import ./clock { hour, week }
 
 pub const period_minutes = 12 * hour
 pub const periods_per_week = week / period_minutes
-const periods_kept = 20 * periods_per_week
+pub const periods_kept = 20 * periods_per_week
 
 pub data Period {
   // The age in minutes of the oldest water that was delivered, if any was.
@@ -12,6 +13,8 @@ pub data Period {
 }
 
 pub type History { pub readonly past: List<Period> = [], pub readonly current: Period = Period {} }
+
+pub History is Json
 
 pub fn History.new() -> History { History {} }
 

@@ -1,6 +1,7 @@
 // A tree of full pipes, and how water moves through it. It knows nothing of homes or hydrants.
 part proofs/mains
 
+import json { Json }
 import ./water { Water }
 
 // A place where pipes meet: the tank, or the far end of the pipe with this index.
@@ -16,6 +17,8 @@ pub data Pipe {
 pub type Mains { pub readonly pipes: List<Pipe> = [] }
   // A pipe comes after the one that feeds it, so there are no loops.
   claim is_tree(@pipes)
+
+pub Mains is Json
 
 pub spec fn is_tree(pipes: [Pipe]) -> Bool {
   every at in 0..pipes.size {

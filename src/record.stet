@@ -1,4 +1,5 @@
 // What has come out at the end of one street. Only water from its taps can flag it.
+import json { Json }
 import ./clock { Minute, day }
 import ./flush { Flush }
 import ./history { History }
@@ -23,6 +24,8 @@ pub type Record {
   claim every method except [note_taps] { @oldest_age == old @oldest_age }
   claim every method except [note_taps, note_taps_unused] { @tap_age == old @tap_age }
   claim every method except [note_hydrant] { @flushed_liters == old @flushed_liters }
+
+pub Record is Json
 
 pub spec fn Record.is_blank(self) -> Bool {
   @tap_age is none and @oldest_age is none and @flushed_liters == 0

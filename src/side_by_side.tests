@@ -8,6 +8,7 @@ import ./report
 import ./street { Diameter, Hydrant, Plan }
 import ./tank { Levels }
 import ./village { Ledger, Village }
+import ./village_file
 import ./water { Water }
 
 type Pair { real: Village, plain: PlainVillage }
@@ -99,6 +100,11 @@ fn Pair.compare(self) {
 
   printed = report.of(@real).text().lines().map(line => line.words().list().join(" "))
   expect printed[2..] == @plain.report(@real.streets.map(street => street.name))
+
+  // Whatever has been done, its file opens. No key can make a tank of 0 liters, though a test can.
+  if @real.tank.capacity > 0 {
+    expect village_file.decode(village_file.encode(@real)) == @real
+  }
 }
 
 fn Pair.compare_past_week(self, history: History, log: [Outflow]) {

@@ -1,4 +1,5 @@
 // A street: one pipe, with the homes that draw from its far end.
+import json { Json }
 import ./clock { Minute, day, hour }
 import ./demand
 import ./grid { Place }
@@ -82,6 +83,8 @@ pub type Street {
   claim every method except [set_plan] { @plan == old @plan }
   claim every method except [set_hydrant, start_routine_flush, receive] { @hydrant == old @hydrant }
 
+pub Street is Json
+
 pub spec fn keeps_record(before: Street, after: Street) -> Bool {
   after.record.oldest_age == before.record.oldest_age
     and after.record.flushed_liters == before.record.flushed_liters
@@ -99,8 +102,20 @@ const names = [
 pub fn Street.new(number: Size, place: Place, plan: Plan) -> Street {
   claim result.plan == plan and result.record.is_blank()
 
+  Street { name: name_for(number), place, plan }
+}
+
+fn name_for(number: Size) -> Text {
   (name, round) = (names[number % names.size], number / names.size)
-  Street { name: if round == 0 { "{name}" } else { "{name} {round + 1}" }, place, plan }
+  if round == 0 { "{name}" } else { "{name} {round + 1}" }
+}
+
+// Returns the number that it was made with, or none if no street is ever given its name.
+pub fn Street.number(self) -> Size? {
+  at = try names.find_where(name => @name.starts_with(name))
+  round = if @name == names[at] { 1 } else { try @name.trim_prefix(names[at]).trim().to_int() }
+  number = try Size.of((i128(round) - 1) * names.size + at)
+  if name_for(number) == @name { number } else { none }
 }
 
 pub fn Street.set_plan(edit self, plan: Plan) {

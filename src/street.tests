@@ -9,3 +9,7 @@ test "no two streets share a name" {
     List.filled_by(100, number => Street.new(number, Place { east: 0, south: 0 }, Plan {}).name)
   expect Set.of(made).size == 100
 }
+
+test "a street's number can be told from its name" (number: Size) {
+  expect Street.new(number, Place { east: 0, south: 0 }, Plan {}).number() == number
+}

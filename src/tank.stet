@@ -1,4 +1,5 @@
 // The storage tank, and the pump that refills it between two levels.
+import json { Json }
 import ./clock { Minute }
 import ./water { Water, repeated }
 
@@ -21,6 +22,8 @@ pub type Tank {
   claim every method except [refill, draw, pump_through, resize] { identical(@water, old @water) }
   claim every method except [resize] { @capacity == old @capacity }
   claim every method except [set_levels] { @levels == old @levels }
+
+pub Tank is Json
 
 // Returns a tank that has just been refilled.
 pub fn Tank.new(capacity: Size, levels: Levels, now: Minute) -> Tank {

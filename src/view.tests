@@ -1,6 +1,7 @@
 // A Session runs the view with no terminal.
 import ./clock
 import ./sample
+import ./soundness
 import ./street { Plan }
 
 const up = "\x1b[A"
@@ -278,7 +279,7 @@ test "the clock waits while the help is open" {
   expect not desk.wait(1s).contains("Things to try") and desk.app.village.now == 360
 }
 
-test "any keys on a screen of any size leave the cursor on a junction" (
+test "any keys on a screen of any size leave a sound village, with the cursor on a junction" (
   choices: List<u8>,
   columns: u8,
   rows: u8,
@@ -291,6 +292,7 @@ test "any keys on a screen of any size leave the cursor on a junction" (
     desk.wait(100ms)
     village = desk.app.village
     expect village.junction_at(village.place_of(desk.app.cursor)) == desk.app.cursor
+    expect soundness.is_sound(village)
   }
 }
 

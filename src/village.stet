@@ -1,4 +1,5 @@
 // The whole model: the tank, the mains and the streets, with a ledger of every liter.
+import json { Json }
 import ./clock { Minute }
 import ./demand { Draws }
 import ./grid { Direction, Place }
@@ -32,7 +33,7 @@ pub type Village {
   pub readonly ledger: Ledger,
   // The age of the water that left the tank.
   pub readonly tank_history: History = History.new(),
-  streets_laid: Size = 0,
+  pub readonly streets_laid: Size = 0,
 }
   claim @streets.size == @mains.pipes.size
   // Every liter is accounted for.
@@ -77,6 +78,8 @@ pub type Village {
     old @streets.size <= @streets.size
       and every at in 0..old @streets.size { @streets[at].hydrant == old @streets[at].hydrant }
   }
+
+pub Village is Json { is_saved = true }
 
 spec fn Village.flushed_by_streets(self) -> Int {
   @streets.sum(street => street.record.flushed_liters)

@@ -8,6 +8,24 @@ pub data Parcel { liters: Size, pumped_at: Minute } where liters > 0
 pub type Water { parcels: Deque<Parcel> = Deque(), pub readonly liters: Size = 0 }
   claim @liters == one_by_one(@parcels.items()).size
 
+// A file has only the parcels, so its total can't disagree with them.
+pub Water is StandIn {
+  is_lossless = true
+
+  fn stand_in(self) -> List<Parcel> { @parcels.into_list() }
+
+  fn from_stand_in(take parcels: List<Parcel>) -> Water? {
+    var liters: Size = 0
+    for at, parcel in parcels {
+      invariant liters == one_by_one(parcels[..at]).size
+
+      liters = try Size.of(liters + parcel.liters)
+    }
+
+    Water { parcels: Deque.of(parcels), liters }
+  }
+}
+
 // Lists when each single liter was pumped, starting at the outlet.
 pub spec fn Water.each_liter(self) -> [Int] { one_by_one(@parcels.items()) }
 
@@ -142,6 +160,9 @@ pub fn Water.oldest(self) -> Minute? {
 
   oldest
 }
+
+// Returns when each parcel was pumped, starting at the outlet.
+pub fn Water.pump_times(self) -> List<Minute> { @parcels.map(parcel => parcel.pumped_at) }
 
 // Cuts the water into equal lengths, and returns when the middle liter of each was pumped, starting
 // at the outlet. If there's no water, there are no samples.

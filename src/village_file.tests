@@ -1,0 +1,146 @@
+import ./clock { hour, week }
+import ./sample
+import ./street { Plan }
+import ./tank { Levels }
+
+// Two streets in a row. The first has been flushed, and the second is being flushed.
+fn small() -> Village {
+  var village = Village.new(10_000, Levels { start: 60, stop: 90 })
+  plan = Plan { diameter: :mm25, meters: 50, homes: 10 }
+  _ = village.lay(:tank, :right, plan)
+  _ = village.lay(:end_of(0), :right, Plan { ..plan, meters: 100, flush_every: 2 })
+  village.set_hydrant(0, :flushing(1))
+  village.run(13 * hour)
+  village.set_hydrant(1, :flushing(5))
+  village.step()
+  village
+}
+
+// The first version that kept villages wrote this for `small()`. Don't write it again.
+const first_file: [u8] = embed "two_streets.village"
+
+test "a file from the first version still opens" { expect decode(first_file) == small() }
+
+test "a village that's read back in the middle of a flush runs on as the kept one does" {
+  var kept = sample.lived_in()
+  _ = kept.dig_up(11)
+  kept.set_hydrant(9, :flushing(10))
+  kept.run(4)
+  var reopened = decode(encode(kept))
+  expect reopened == kept
+
+  _ = kept.lay(:tank, :left, Plan {})
+  _ = reopened.lay(:tank, :left, Plan {})
+  kept.run(week)
+  reopened.run(week)
+  expect reopened == kept
+}
+
+test "a file that's cut short anywhere, or has any one byte changed, is refused" {
+  contents = encode(small())
+  for at in 0..contents.size {
+    expect decode(contents.bytes[..at]) fails Flaw.not_whole
+    var damaged = copy contents.bytes
+    damaged[at] ^= 1
+    expect decode(damaged) fails Flaw.not_whole
+  }
+
+  expect decode(contents + contents) fails Flaw.not_whole
+}
+
+// Returns the small village's file with these replacements, and a checksum that fits them.
+fn forged(changes: [(Str, Str)]) -> Text {
+  var line = json.encode(small())
+  for (before, after) in changes {
+    expect line.count(before) == 1
+    line = line.replace(before, after)
+  }
+
+  with_checksum(line)
+}
+
+test "a pipe that's a liter short is refused, even if the checksum and the balance allow for it" {
+  short = (`"liters":49`, `"liters":48`)
+  booked = (`"drained":0`, `"drained":1`)
+  expect decode(forged([])) == small()
+  expect decode(encode(small()).replace(short.0, short.1)) fails Flaw.not_whole
+  expect decode(forged([short])) fails Flaw.unsound
+  expect decode(forged([short, booked])) fails Flaw.unsound
+}
+
+test "a village that breaks a claim of its types is refused" {
+  change = each(
+    (`"used":3740`, `"used":3741`),
+    (`"capacity":10000`, `"capacity":7769`),
+    (`"end_of":0`, `"end_of":1`),
+    (`"flushed_liters":484`, `"flushed_liters":485`),
+    (`"meters":50,"homes":10`, `"meters":50,"homes":0`),
+    (`"meters":50`, `"meters":72057594037927935`),
+    (`"liters":4732`, `"liters":72057594037927935`),
+    (`"start":60`, `"start":90`),
+    (`"flushing":4`, `"flushing":0`),
+    (`"oldest_age":780,"flushed_liters":484`, `"oldest_age":779,"flushed_liters":484`),
+  )
+  expect decode(forged([change])) fails Flaw.unsound
+}
+
+test "water that's from the future, or has overtaken older water, is refused" {
+  change = each(
+    (`"pumped_at":583`, `"pumped_at":782`),
+    (`"pumped_at":580`, `"pumped_at":1`),
+    (`"liters":25,"pumped_at":0`, `"liters":25,"pumped_at":1`),
+    (`"liters":49,"pumped_at":0`, `"liters":49,"pumped_at":1`),
+  )
+  expect decode(forged([change])) fails Flaw.unsound
+}
+
+test "a street that couldn't have been laid is refused" {
+  change = each(
+    (`"east":2`, `"east":0`),
+    (`"east":2`, `"east":1`),
+    (`"east":2`, `"east":3`),
+    (`"east":1`, `"east":9223372036854775807`),
+    ("High St", "Church St"),
+    ("High St", "High St 1"),
+    ("High St", `High St\u001b[2J`),
+    (`"streets_laid":2`, `"streets_laid":1`),
+  )
+  expect decode(forged([change])) fails Flaw.unsound
+}
+
+test "a record that disagrees with its chart, its last flush or the clock is refused" {
+  change = each(
+    (`"oldest_age":780,"flushed_liters":484`, `"oldest_age":782,"flushed_liters":484`),
+    (`"oldest_age":719,"flushed_liters":440`, `"oldest_age":781,"flushed_liters":440`),
+    (`"oldest_age":719,"flushed_liters":0`, `"oldest_age":782,"flushed_liters":0`),
+    (`"flushed_liters":440}`, `"flushed_liters":440},{}`),
+    (`"flushed_liters":484`, `"flushed_liters":483`),
+    (`"hydrant_liters":44`, `"hydrant_liters":485`),
+    (`779,"liters":44`, `779,"liters":485`),
+    (`"age_before":779`, `"age_before":781`),
+    (`"holding":[1,1]`, `"holding":[1,782]`),
+    (`"holding":[1,1]`, `"untested":782`),
+    (`"holding":[1,1]`, `"still_stale":781`),
+    (`"hydrant":"shut"`, `"hydrant":"open"`),
+  )
+  expect decode(forged([change])) fails Flaw.unsound
+}
+
+test "figures that are too large to run on are refused" {
+  (name, value) = each(
+    ("now", 781),
+    ("capacity", 10000),
+    ("passed", 4317),
+    ("flush_every", 2),
+    ("unmet", 0),
+    ("streets_laid", 2),
+  )
+  expect decode(forged([("{name}\":{value}", "{name}\":{(1 << 56) - 1}")])) fails Flaw.unsound
+}
+
+test "a crowd that's too large to count, or a tank with no room, is refused" {
+  var crowded = small(), tankless = small()
+  _ = crowded.lay(:tank, :left, Plan { homes: 100_000_000, daily_liters_per_home: 100_000_000 })
+  tankless.resize_tank(0)
+  expect decode(encode(each(crowded, tankless))) fails Flaw.unsound
+}
