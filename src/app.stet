@@ -1,9 +1,12 @@
 // The state of the interface, and what the trainee can do to it. It knows nothing about the screen.
+import io
 import ./grid { Direction, Place }
 import ./mains { Junction }
+import ./sample
 import ./setting { StreetSetting, TankSetting, Turn }
 import ./street { Hydrant, Plan }
 import ./village { Village }
+import ./village_file { Flaw }
 
 // At each beat, the model runs for `minutes`.
 pub table Speed | title: Str  | beat: Duration | minutes: Size {
@@ -21,6 +24,8 @@ pub data App {
   village: Village,
   // It's frozen, since the whole App is copied at every key and beat.
   kept: Frozen<Village>,
+  // Where the kept village is written, if anywhere.
+  file: Path? = none,
   page: Page = :map,
   cursor: Junction = :tank,
   street_setting: StreetSetting = :diameter,
@@ -47,17 +52,39 @@ pub fn App.new(take village: Village) -> App {
   }
 }
 
+// Starts on the file's village, or on the sample if there's no such file.
+pub fn App.open(file: Path) -> App {
+  village = village_file.open(file) else return App { ..App.new(sample.lived_in()), file }
+  App { ..App.new(village), file, is_paused: true }
+}
+
 pub fn App.start_over(edit self, take village: Village) {
   claim identical(@kept, old @kept)
 
-  self = App { ..App.new(village), kept: @kept }
+  self = App { ..App.new(village), kept: @kept, file: @file }
 }
 
 pub fn App.keep(edit self) {
   claim identical(@kept.value, old @village) and identical(@village, old @village)
 
   @kept = Frozen.of(@village)
-  @notice = "Kept, but only until you quit. Start with a file's name to keep it for longer."
+  @notice = write_kept(@file, @village)
+}
+
+// Returns what to tell the trainee.
+fn write_kept(file: Path?, village: Village) -> Text {
+  path = file
+    else return "Kept, but only until you quit. Start with a file's name to keep it for longer."
+  village_file.save(path, village) catch e {
+    reason = match e {
+      io.Error(error) => "{error.reason}"
+      Flaw(flaw) => "{flaw.message}"
+    }
+
+    return "Kept for now, but couldn't write the file: {reason}."
+  }
+
+  "Kept, and written to {path.display()}"
 }
 
 pub fn App.go_back(edit self) {

@@ -1,4 +1,4 @@
-// old-water
+// old-water [FILE]
 //
 // Runs the model on the terminal until the user quits, and then prints its report.
 import cli
@@ -11,9 +11,17 @@ import ./look
 import ./report
 import ./sample
 import ./view
+import ./village_file { Flaw }
 
 // Shows how water ages in a village's mains, and what flushing a dead end achieves.
-data Options is cli.Cli {}
+data Options {
+  file: cli.File?,  // the village to open, and where k keeps it
+}
+
+Options is cli.Cli { file as "FILE" }
+
+// Nothing but keeping writes a file.
+claim never uses files except [files.read, App.keep]
 
 // How long the program has to finish after a signal such as SIGTERM.
 const time_to_stop = 5s
@@ -34,8 +42,17 @@ fn run_on_screen(edit app: App) -> ui.Ending {
 }
 
 fn main() -> u8 {
-  _ = cli.read<Options>("old-water") catch e { return cli.report(e) }
-  var app = App.new(sample.lived_in())
+  options = cli.read<Options>("old-water") catch e { return cli.report(e) }
+  var app = match options.file {
+    none => App.new(sample.lived_in())
+    some(file) => App.open(file.path()) catch e {
+      return match e {
+        io.Error(error) => io.report(1, "old-water: can't open {error}")
+        Flaw(flaw) => io.report(1, "old-water: can't open {file}: {flaw.message}")
+      }
+    }
+  }
+
   ending = run_on_screen(edit app) catch e {
     return io.report(1, "old-water: can't use the terminal: {e}")
   }

@@ -1,3 +1,4 @@
+import system { FakeDisk }
 import ./clock { hour, week }
 import ./sample
 import ./street { Plan }
@@ -143,4 +144,31 @@ test "a crowd that's too large to count, or a tank with no room, is refused" {
   _ = crowded.lay(:tank, :left, Plan { homes: 100_000_000, daily_liters_per_home: 100_000_000 })
   tankless.resize_tank(0)
   expect decode(encode(each(crowded, tankless))) fails Flaw.unsound
+}
+
+with Fs, Disk, FileInfo, FileControl = FakeDisk.new()
+
+test "a save that fails at any step leaves the file as it was" {
+  before: Village? = each(none, sample.blank())
+  if before is some(village) { save("ours", village) }
+  Fs.failing_changes = [each(0..12)]
+  var expected: Village? = small()
+  save("ours", small()) catch _ { expected = before }
+  expect open("ours") == expected
+}
+
+test "a power cut during a save leaves the old village or the new one" {
+  save("ours", sample.blank())
+  Disk.power_loss_after = each(0..10)
+  save("ours", small()) catch _ {}
+  Disk.restart(each(0..10))
+  expect open("ours") is some(village) and (village == small() or village == sample.blank())
+}
+
+test "a file isn't replaced by a village that wouldn't open" {
+  var village = small()
+  save("ours", village)
+  village.resize_tank(0)
+  expect save("ours", village) fails Flaw.unsound
+  expect open("ours") == small()
 }
