@@ -8,7 +8,13 @@ import ./street { Hydrant, Plan }
 import ./tank { Levels }
 
 // What came out at one place in one minute.
-pub data Outflow { minute: Int, oldest_age: Int? = none, flushed: Int = 0 }
+pub data Outflow {
+  minute: Int,
+  oldest_age: Int? = none,
+  flushed: Int = 0,
+  drunk: Int = 0,
+  stale: Int = 0,
+}
 
 pub data PlainStreet {
   from: Place,
@@ -168,7 +174,10 @@ fn PlainVillage.serve_beyond(edit self, place: Place, taps: [Int], hydrants: [In
 
     var outflow = Outflow { minute: @now }
     for _ in 0..taps[at] {
-      outflow.oldest_age = max(@now - @pull_liter(end), outflow.oldest_age else 0)
+      age = @now - @pull_liter(end)
+      outflow.oldest_age = max(age, outflow.oldest_age else 0)
+      outflow.drunk += 1
+      if age > 7 * 1440 { outflow.stale += 1 }
       @streets[at].tap_age = outflow.oldest_age
       @used += 1
     }

@@ -6,6 +6,7 @@ import ./mains { Junction }
 import ./plain_village { Outflow, PlainVillage, flushed, oldest_age, tank_place }
 import ./report
 import ./street { Diameter, Hydrant, Plan }
+import ./tally { Tally }
 import ./tank { Levels }
 import ./village { Ledger, Village }
 import ./village_file
@@ -56,8 +57,10 @@ fn Pair.set_tank_levels(edit self, levels: Levels) {
 
 fn Pair.run(edit self, minutes: Size) {
   for _ in 0..minutes {
-    @real.step()
+    tallies = @real.step()
     @plain.step()
+    expect tallies
+      == @plain.streets.map(street => tally_since(street.log.last_items(1), @plain.now - 1))
     @compare_readings()
   }
 
@@ -111,6 +114,16 @@ fn Pair.compare_past_week(self, history: History, log: [Outflow]) {
   past_week = @plain.past_week(log)
   expect history.past_week().oldest_age == oldest_age(past_week)
   expect history.past_week().flushed_liters == flushed(past_week)
+}
+
+fn tally_since(log: [Outflow], start: Int) -> Tally {
+  part = log.filter(outflow => outflow.minute >= start)
+  Tally {
+    tap_liters: part.sum(outflow => outflow.drunk),
+    stale_liters: part.sum(outflow => outflow.stale),
+    oldest_age: oldest_age(part),
+    flushed_liters: flushed(part),
+  }
 }
 
 fn as_water(liters: Deque<Int>) -> Water {

@@ -4,6 +4,7 @@ import ./clock { Minute, day, hour }
 import ./demand
 import ./grid { Place }
 import ./record { Record, has_noted }
+import ./tally { Tally }
 import ./water { Water }
 
 pub table Diameter | millimeters: Int {
@@ -175,7 +176,7 @@ pub spec fn a_minute_on(hydrant: Hydrant) -> Hydrant {
 
 // Takes the water that came out of the pipe in this minute. The taps get the first `tap_liters` of
 // it, and the hydrant throws away the rest.
-pub fn Street.receive(edit self, take water: Water, tap_liters: Size, now: Minute) {
+pub fn Street.receive(edit self, take water: Water, tap_liters: Size, now: Minute) -> Tally {
   require tap_liters <= water.liters
   proved require tap_liters <= water.liters
   proved require if @plan.uses_no_water() { tap_liters == 0 }
@@ -188,12 +189,17 @@ pub fn Street.receive(edit self, take water: Water, tap_liters: Size, now: Minut
   }
 
   claim @hydrant == a_minute_on(old @hydrant)
+  claim result.counts((old water).each_liter()[..tap_liters], now)
+  claim result.flushed_liters == (old water).liters - tap_liters
 
-  @record.note_taps(water.draw(tap_liters), now)
+  taps = water.draw(tap_liters)
+  @record.note_taps(taps, now)
   @record.note_hydrant(water)
   if @hydrant is :flushing(minutes) {
     @set_hydrant(if minutes > 1 { :flushing(minutes - 1) } else { :shut }, now + 1)
   }
+
+  Tally.of_minute(taps, water.liters, now)
 }
 
 pub fn Street.end_period(edit self) { @record.end_period() }

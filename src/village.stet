@@ -9,6 +9,7 @@ import ./mains {
 }
 import ./record { has_noted }
 import ./street { Hydrant, Plan, Street, a_minute_on, keeps_record }
+import ./tally { Tally }
 import ./tank { Levels, Tank, has_pumped }
 import ./water { Water, repeated }
 
@@ -151,11 +152,19 @@ spec fn is_recorded(before: Village, after: Village, given: Draws, movement: Mov
     }
 }
 
+// Each street's tally is of the liters that reached its taps and its hydrant.
+spec fn is_tallied(tallies: [Tally], given: Draws, movement: Movement, now: Minute) -> Bool {
+  tallies.size == given.taps.size == given.hydrants.size and every at, tally in tallies {
+    tally.counts(movement.first_delivered(at, given.taps[at]), now)
+      and tally.flushed_liters == given.hydrants[at]
+  }
+}
+
 // Returns what each street's homes want in this minute.
 fn Village.taps_want(self) -> List<Size> { @streets.map(street => street.taps_want(@now)) }
 
-// Runs the model for one minute.
-pub fn Village.step(edit self) {
+// Runs the model for one minute, and returns what came out at each street.
+pub fn Village.step(edit self) -> ignorable List<Tally> {
   claim @now == old @now + 1 and @streets.size == old @streets.size
   claim has_pumped(old @tank, @ledger.pumped - old @ledger.pumped, @tank.is_pumping)
   claim every at, street in old @streets {
@@ -167,6 +176,7 @@ pub fn Village.step(edit self) {
       and is_booked(old self, self, given)
       and has_flowed(old self, self, movement)
       and is_recorded(old self, self, given, movement)
+      and is_tallied(result, given, movement, old @now)
   }
 
   // No water is thrown away while a home goes short.
@@ -195,7 +205,7 @@ pub fn Village.step(edit self) {
     outflows[at].each_liter()[..given.taps[at]] == movement.first_delivered(at, given.taps[at])
   }
 
-  deliver(edit @streets, outflows, given.taps, now)
+  tallies = deliver(edit @streets, outflows, given.taps, now)
 
   @ledger.used += given.taps.sum()
   @ledger.flushed += given.hydrants.sum()
@@ -211,6 +221,8 @@ pub fn Village.step(edit self) {
   prove is_booked(old self, self, given)
   prove has_flowed(old self, self, movement)
   prove is_recorded(old self, self, given, movement)
+  prove is_tallied(tallies, given, movement, now)
+  tallies
 }
 
 fn start_routine_flushes(edit streets: List<Street>, now: Minute) {
@@ -225,7 +237,12 @@ fn start_routine_flushes(edit streets: List<Street>, now: Minute) {
 }
 
 // Gives each street the water that came out of its pipe.
-fn deliver(edit streets: List<Street>, take outflows: List<Water>, taps: [Size], now: Minute) {
+fn deliver(
+  edit streets: List<Street>,
+  take outflows: List<Water>,
+  taps: [Size],
+  now: Minute,
+) -> List<Tally> {
   require streets.size == outflows.size == taps.size
   proved require every at, street in streets {
     taps[at] <= outflows[at].liters and if street.plan.uses_no_water() { taps[at] == 0 }
@@ -243,7 +260,15 @@ fn deliver(edit streets: List<Street>, take outflows: List<Water>, taps: [Size],
     has_noted(before.record, streets[at].record, (old outflows[at]).each_liter()[..taps[at]], now)
   }
 
-  for at, water in take outflows { streets[at].receive(water, taps[at], now) }
+  claim result.size == streets.size and every at, tally in result {
+    tally.counts((old outflows[at]).each_liter()[..taps[at]], now)
+      and tally.flushed_liters == old outflows[at].liters - taps[at]
+  }
+
+  var tallies = List<Tally>()
+  tallies.reserve(streets.size)
+  for at, water in take outflows { tallies.push(streets[at].receive(water, taps[at], now)) }
+  tallies
 }
 
 fn end_periods(edit streets: List<Street>) {

@@ -161,6 +161,20 @@ pub fn Water.oldest(self) -> Minute? {
   oldest
 }
 
+pub fn Water.liters_pumped_before(self, time: Int) -> Size {
+  claim result == @each_liter().count(pumped_at => pumped_at < time)
+
+  var liters: Size = 0
+  spec parcels = @parcels.items()
+  for at in 0..@parcels.size {
+    invariant liters == one_by_one(parcels[..at]).count(pumped_at => pumped_at < time)
+
+    if @parcels[at].pumped_at < time { liters += @parcels[at].liters }
+  }
+
+  liters
+}
+
 // Returns when each parcel was pumped, starting at the outlet.
 pub fn Water.pump_times(self) -> List<Minute> { @parcels.map(parcel => parcel.pumped_at) }
 
