@@ -8,6 +8,7 @@ import ./report
 import ./street { Diameter, Hydrant, Plan }
 import ./tally { Tally }
 import ./tank { Levels }
+import ./trial { Figures, StreetFigures, Trial }
 import ./village { Ledger, Village }
 import ./village_file
 import ./water { Water }
@@ -227,6 +228,48 @@ test "they agree as hydrants and then homes run the tank dry" {
   pair.set_plan(3, busy)
   pair.run(30)
   expect pair.real.tank.water.liters > 0
+}
+
+// Tries the real village, and compares that with what the plain one does in the next eight weeks.
+fn Pair.compare_trial(self) -> Figures {
+  var trial = Trial.new(@real, 1), plain = copy @plain
+  while not trial.is_over() { trial.run(1001) }
+
+  for _ in 0..28 * 1440 { plain.step() }
+  (start, unmet_before) = (plain.now, plain.unmet)
+  for _ in 0..28 * 1440 { plain.step() }
+
+  streets = plain.streets.map(street => {
+    StreetFigures { place: street.to, plan: street.plan, tally: tally_since(street.log, start) }
+  })
+
+  expect trial.figures
+    == Figures { number: 1, levels: plain.levels, streets, unmet: plain.unmet - unmet_before }
+  trial.figures
+}
+
+// It starts during a routine flush, so the weeks that are measured begin and end in one too.
+test "they agree on a trial with routines, water that's partly stale and a tank that runs dry" {
+  var pair = forked()
+  pair.set_plan(1, Plan { ..quiet, homes: 0 })
+  pair.set_plan(2, Plan { ..busy, flush_every: 14, flush_minutes: 5 })
+  pair.set_plan(3, Plan { ..quiet, homes: 0 })
+  pair.run(28 * day + 9 * hour + 2)
+  pair.set_plan(1, Plan { ..quiet, flush_every: 9, flush_minutes: 2 })
+  pair.set_tank_levels(Levels { start: 0, stop: 30 })
+
+  figures = pair.compare_trial()
+  flushed_street = figures.streets[1].tally
+  expect 0 < flushed_street.stale_liters < flushed_street.tap_liters and figures.unmet > 0
+  expect flushed_street.oldest_age is some(age) and age < 28 * day
+  expect figures.streets[3].tally == Tally {} and figures.stale_streets() == 2
+}
+
+test "they agree on a trial with a hydrant left open" {
+  var pair = forked()
+  pair.set_plan(3, Plan { ..quiet, diameter: :mm25 })
+  pair.set_hydrant(3, :open)
+  expect pair.compare_trial().total().flushed_liters == 44 * 28 * day
 }
 
 // A number that picks a street is taken modulo how many there are.

@@ -35,6 +35,35 @@ pub fn Tally.of_minute(taps: Water, flushed_liters: Size, now: Minute) -> Tally 
   }
 }
 
+pub spec fn is_sum(sum: Tally, a: Tally, b: Tally) -> Bool {
+  sum.tap_liters == a.tap_liters + b.tap_liters
+    and sum.stale_liters == a.stale_liters + b.stale_liters
+    and (sum.oldest_age else -1) == max(a.oldest_age else -1, b.oldest_age else -1)
+    and sum.flushed_liters == a.flushed_liters + b.flushed_liters
+}
+
+pub fn Tally.add(edit self, other: Tally) {
+  claim is_sum(self, old self, other)
+
+  @tap_liters += other.tap_liters
+  @stale_liters += other.stale_liters
+  if other.oldest_age is some(age) { @oldest_age = max(age, @oldest_age else age) }
+  @flushed_liters += other.flushed_liters
+}
+
+// Returns none if no tap ran.
+pub fn Tally.stale_percent(self) -> Int? {
+  claim (result is none) == (@tap_liters == 0)
+  claim if result is some(percent) {
+    (percent - 1) * @tap_liters < 100 * @stale_liters <= percent * @tap_liters
+  }
+
+  // Even one stale liter shows.
+  claim if result == 0 { @stale_liters == 0 }
+
+  if @tap_liters == 0 { none } else { (100 * @stale_liters).ceil_div(@tap_liters) }
+}
+
 test "a liter is stale by its own age, whatever comes with it" {
   var taps = Water.fresh(2, 0)
   taps.pour(Water.fresh(5, 1))
