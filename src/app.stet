@@ -1,10 +1,12 @@
 // The state of the interface, and what the trainee can do to it. It knows nothing about the screen.
 import io
+import ./clock { hour }
 import ./grid { Direction, Place }
 import ./mains { Junction }
 import ./sample
 import ./setting { StreetSetting, TankSetting, Turn }
 import ./street { Hydrant, Plan }
+import ./trial { Figures, Trial }
 import ./village { Village }
 import ./village_file { Flaw }
 
@@ -17,7 +19,12 @@ pub table Speed | title: Str  | beat: Duration | minutes: Size {
   race          | "1 week/s"  | 100ms          | 1008
 }
 
-pub type Page = map | report
+const trials_listed = 6
+
+// A trial runs this much at a time, so that keys are still read while it does.
+const trial_slice = 6 * hour
+
+pub type Page = map | report | trials
 pub type Dialog = start_over | go_back | help
 
 pub data App {
@@ -26,6 +33,9 @@ pub data App {
   kept: Frozen<Village>,
   // Where the kept village is written, if anywhere.
   file: Path? = none,
+  running_trial: Trial? = none,
+  // The latest trials to finish, oldest first.
+  trials: List<Figures> = [],
   page: Page = :map,
   cursor: Junction = :tank,
   street_setting: StreetSetting = :diameter,
@@ -97,6 +107,32 @@ pub fn App.go_back(edit self) {
   @is_paused = true
   @watched.clear()
   @dialog = none
+}
+
+pub fn App.start_trial(edit self) {
+  claim identical(self, App { ..old self, running_trial: @running_trial })
+
+  @running_trial = Trial.new(@village, (@trials.last()?.number else 0) + 1)
+}
+
+// Runs the trial a little further. Once it's over, it gets its row, and the Trials page opens.
+pub fn App.continue_trial(edit self) {
+  claim identical(@village, old @village) and identical(@kept, old @kept)
+
+  edit trial = @running_trial else return
+  trial.run(trial_slice)
+  if not trial.is_over() { return }
+
+  @trials.push(trial.figures)
+  if @trials.size > trials_listed { @trials.remove(0) }
+  @running_trial = none
+  @open_trials()
+}
+
+pub fn App.open_trials(edit self) { @page = :trials }
+
+pub fn App.is_clock_running(self) -> Bool {
+  not @is_paused and @dialog is none and @running_trial is none and @page is not :trials
 }
 
 pub fn App.pace(self) -> Speed {

@@ -7,6 +7,7 @@ import screen_io { ScreenIo }
 import terminal
 import extra/term_ui as ui
 import ./app { App }
+import ./comparison
 import ./look
 import ./report
 import ./sample
@@ -60,6 +61,10 @@ fn main() -> u8 {
   match ending {
     :quit => {
       Console.print("{look.date(app.village.now)}\n\n{report.of(app.village).text()}")
+      if not app.trials.is_empty() {
+        Console.print("\n{comparison.of_village(app.trials).text()}")
+      }
+
       0
     }
     :interrupted => 130  // as a shell reports Ctrl-C

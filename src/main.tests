@@ -17,6 +17,7 @@ test "q quits, the terminal is put back, and the report is printed" {
   Stdin.after(2s, "q")
   expect main() == 0 and Terminal.mode is :normal
   expect Stdout.out.contains("PAUSED") and Stdout.out.contains("+ in the pipes")
+  expect not Stdout.out.contains("each trial")
 }
 
 test "Ctrl-C isn't a success" {
@@ -35,4 +36,22 @@ test "the terminal is put back after SIGTERM" {
 test "it says so if there's no terminal" {
   Terminal.attached = false
   expect main() == 1 and Log.lines.any(line => line.contains("can't use the terminal"))
+}
+
+test "quitting prints the village's trials after the report" {
+  run_as_written()
+  Stdin.after(1s, "nbt")
+  Stdin.after(2s, "cdt")
+  Stdin.after(3s, "ctq")
+  expect main() == 0
+  expect Stdout.out.utf8() is some(printed)
+    and printed.lines().last_items(7) == [
+      "+ in the pipes         3,534 L",
+      "",
+      "The village, in the last four of each trial's eight weeks",
+      "       Refill  Refill    Stale     Stale  Stale           Homes",
+      "Trial    from   up to  streets     water  share  Flushed  short",
+      "1         60%     90%        0       0 L      -      0 L    0 L",
+      "2         60%     90%        1  44,800 L   100%      0 L    0 L",
+    ]
 }

@@ -68,7 +68,7 @@ fn balance(village: Village) -> List<List<Text>> {
 
 // Puts the first column on the left and the others on the right, each as wide as its widest cell.
 // They're two spaces apart, or one if that would push a flag off the screen.
-fn line_up(rows: [List<Text>]) -> List<Text> {
+pub fn line_up(rows: [List<Text>]) -> List<Text> {
   widths = List.filled_by(rows[0].size, column => rows.map(row => row[column].size).max() else 0)
   gap = if widths.sum() + 2 * (widths.size - 1) <= row_columns { 2 } else { 1 }
   rows.map(row => {

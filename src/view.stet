@@ -3,20 +3,21 @@ import extra/term_ui as ui
 import extra/tui { Key, Run, Style }
 import ./app { App }
 import ./chart
+import ./comparison
 import ./grid { Direction }
 import ./look { Band }
 import ./map
 import ./panel
-import ./report
+import ./report { Report }
 import ./sample
+import ./trial { trial_minutes }
 
 const notice_style = Style { color: :yellow, bold: true }
 
 // This runs again after every key or timer, so change the state only inside a handler, such as
 // `if ui.is_pressed(…)` or `if ui.every(…)`.
 pub fn show(edit app: App) {
-  is_running = not app.is_paused and app.dialog is none
-  if is_running and ui.every("clock", app.pace().beat) { app.beat() }
+  if app.is_clock_running() and ui.every("clock", app.pace().beat) { app.beat() }
   ui.intercept_keys(_ => {
     app.notice.clear()
     false
@@ -26,6 +27,7 @@ pub fn show(edit app: App) {
   match app.page {
     :map => map_page(edit app)
     :report => report_page(edit app)
+    :trials => trials_page(edit app)
   }
 
   common_keys(edit app)
@@ -35,13 +37,15 @@ pub fn show(edit app: App) {
     some(:help) => help_dialog(edit app)
     none => {}
   }
+
+  trial_dialog(edit app)
 }
 
 fn map_page(edit app: App) {
   ui.row(height: :fill, () => {
     // These keys are beside the panel, since it has no row to spare at 80 by 24.
     ui.column(width: :fill, () => {
-      key_line([("k", "keep"), ("b", "go back")])
+      key_line([("k", "keep"), ("b", "go back"), ("t", "trial"), ("c", "compare trials")])
       ui.canvas((edit frame) => map.draw(edit frame, app.village, app.cursor))
     })
 
@@ -83,6 +87,28 @@ fn report_page(edit app: App) {
   if ui.is_pressed(:char('r')) or ui.is_pressed(:escape) { app.page = :map }
 }
 
+fn trials_page(edit app: App) {
+  ui.label("Trials", style: look.strong)
+  ui.column(height: :fill, gap: 1, () => if app.trials.is_empty() {
+    ui.text("No trials yet. On the map, press t to run a copy of the village for eight weeks.")
+  } else {
+    trials_table(comparison.of_village(app.trials))
+  })
+
+  key_line([("c", "map"), ("?", "help"), ("q", "quit")])
+  if ui.is_pressed(:char('c')) or ui.is_pressed(:escape) { app.page = :map }
+}
+
+fn trials_table(shown: Report) {
+  ui.column(() => {
+    for at, heading in shown.headings {
+      ui.label(heading, style: if at == 0 { look.strong } else { look.muted })
+    }
+
+    for line in shown.lines { ui.label(line.text) }
+  })
+}
+
 table arrow_key(direction: Direction) -> Key {
   :up    => :up
   :down  => :down
@@ -110,6 +136,8 @@ fn map_keys(edit app: App) {
   if ui.is_pressed(:char('n')) { app.dialog = :start_over }
   if ui.is_pressed(:char('k')) { app.keep() }
   if ui.is_pressed(:char('b')) { app.dialog = :go_back }
+  if ui.is_pressed(:char('t')) { app.start_trial() }
+  if ui.is_pressed(:char('c')) { app.open_trials() }
   if ui.is_pressed(:tab) { app.choose_setting(1) }
   if ui.is_pressed(:tab, mods: :shift) { app.choose_setting(-1) }
   if ui.is_pressed(:char('-')) { app.turn_setting(:down) }
@@ -126,7 +154,7 @@ fn common_keys(edit app: App) {
 
 fn start_over_dialog(edit app: App) {
   ui.dialog("start over", "Start over?", width: :fixed(56), gap: 1, () => {
-    ui.text("This village and its report will be lost. The kept village stays.")
+    ui.text("This village, its report and any trials will be lost. The kept village stays.")
     key_line([("b", "blank sheet"), ("v", "sample village"), ("esc", "keep this one")])
     if ui.is_pressed(:char('b')) { app.start_over(sample.blank()) }
     if ui.is_pressed(:char('v')) { app.start_over(sample.lived_in()) }
@@ -142,6 +170,18 @@ fn go_back_dialog(edit app: App) {
     key_line([("y", "go back"), ("esc", "stay here")])
     if ui.is_pressed(:char('y')) { app.go_back() }
     if ui.is_pressed(:escape) { app.dialog = none }
+  })
+}
+
+fn trial_dialog(edit app: App) {
+  minutes_run = app.running_trial?.minutes_run else return
+  ui.dialog("trial", "A trial is running", width: :fixed(56), gap: 1, () => {
+    ui.text("A copy of the village is running for eight weeks.")
+    ui.progress_bar(minutes_run, trial_minutes)
+    key_line([("esc", "abandon it"), ("q", "quit")])
+    if ui.is_pressed(:escape) { app.running_trial = none }
+    if ui.is_pressed(:char('q')) { ui.quit() }
+    if ui.every("trial", 1ms) { app.continue_trial() }
   })
 }
 
@@ -162,6 +202,7 @@ const help = """
        leaves less water in reserve.
 
   k keeps the village, and b goes back to it, which undoes a remedy.
+  t runs a trial of eight weeks on a copy, and c compares the trials.
   """
 
 fn help_dialog(edit app: App) {

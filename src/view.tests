@@ -365,3 +365,82 @@ test "a hydrant that was opened before going back doesn't slow the kept village'
   expect desk.press("kf").contains("3 min/s")
   expect desk.press("by ").contains("6 hours/s") and desk.screen().contains("≈OPEN≈")
 }
+
+// Presses t, and returns the page that opens when the trial is over.
+fn Desk.trial(edit self) -> ignorable Text {
+  expect @press("t").contains("A trial is running")
+  while @app.running_trial is not none { @wait(100ms) }
+  @screen()
+}
+
+test "a trial measures the sample, and leaves it as it was" {
+  var desk = kept_sample()
+  expect shows(desk.trial(), "1 60% 90% 2 44,800 L 4% 0 L 0 L")
+  expect desk.press("c").contains("lay pipe") and desk.app.village == sample.lived_in()
+}
+
+test "in a trial, one flush wears off, and an open hydrant stays open" {
+  var desk = kept_sample()
+  desk.press("f")
+  expect shows(desk.trial(), "1 60% 90% 2 44,800 L 4% 0 L 0 L")
+  desk.press("cbyo")
+  expect shows(desk.trial(), "2 60% 90% 0 0 L 0% 22,892,800 L 0 L")
+  expect shows(desk.press("cr"), "+ flushed 0 L")
+}
+
+test "the latest six trials are listed, until starting over clears them" {
+  set_time_limit(120s)
+  var desk = kept_sample()
+  desk.press("x")
+  expect shows(desk.trial(), "1 60% 90% 1 22,400 L 2% 0 L 0 L")
+  desk.press("cby" + down + "kc")
+  for _ in 0..6 {
+    desk.press("c")
+    desk.trial()
+  }
+
+  rows = desk.screen().lines().filter(line => line.contains("60%")).map(line => "{line[..1]}")
+  expect rows == ["2", "3", "4", "5", "6", "7"]
+
+  desk.press("cnb")
+  expect shows(desk.trial(), "1 60% 90% 0 0 L - 0 L 0 L") and desk.screen().count("60%") == 1
+  desk.press("cby")
+  expect desk.app.village == sample.lived_in()
+}
+
+test "a trial's row has its own refill levels, and what homes went short in its last four weeks" {
+  var desk = one_street(Plan { homes: 30_000 })
+  desk.press(left + "\t-\t+")
+
+  // Even at night they want more than the pump gives, so it's 28 × (12,000,000 - 864,000).
+  expect shows(desk.trial(), "1 55% 95% 0 0 L 0% 0 L 311,808,000 L")
+  expect shows(desk.press("cbyc"), "1 55% 95%")
+}
+
+test "the clock stops during a trial and on its page, and then goes on" {
+  var desk = one_street()
+  desk.trial()
+  desk.wait(1s)
+  expect desk.app.village.now == 0
+  desk.press(escape)
+  expect desk.wait(1s).contains("Week 1, Mon 06:00")
+}
+
+test "a running trial ignores the map's keys, and Esc abandons it with no row or number" {
+  var desk = one_street()
+  before = desk.app.village
+  desk.press("txfdkbynbtc")
+  expect desk.wait(1s).contains("A trial is running")
+  expect not desk.press(escape).contains("A trial is running") and desk.app.village == before
+  expect desk.press("c").contains("No trials yet. On the map, press t")
+  desk.press("c")
+  expect shows(desk.trial(), "1 60% 90%")
+}
+
+test "at 80 by 24, the keys for keeping and trials are on the map and in the help" {
+  var desk = kept_sample()
+  expect desk.screen().contains("k keep  b go back  t trial  c compare trials")
+  expect desk.screen().contains("Hydrant, shut")
+  screen = desk.press("?")
+  expect help.lines().all(line => screen.contains(line)) and screen.contains("esc back")
+}
