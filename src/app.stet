@@ -38,6 +38,8 @@ pub data App {
   trials: List<Figures> = [],
   page: Page = :map,
   cursor: Junction = :tank,
+  // The index of the street that the Trials page shows, if there are any.
+  compared_street: Size = 0,
   street_setting: StreetSetting = :diameter,
   tank_setting: TankSetting = :capacity,
   speed: Speed = :trot,
@@ -129,7 +131,14 @@ pub fn App.continue_trial(edit self) {
   @open_trials()
 }
 
-pub fn App.open_trials(edit self) { @page = :trials }
+pub fn App.open_trials(edit self) {
+  @page = :trials
+  @compared_street = if @cursor is :end_of(at) { at } else { 0 }
+}
+
+pub fn App.compare_next_street(edit self, by: Int) {
+  if 0 <= @compared_street + by < @village.streets.size { @compared_street += by }
+}
 
 pub fn App.is_clock_running(self) -> Bool {
   not @is_paused and @dialog is none and @running_trial is none and @page is not :trials

@@ -1,6 +1,9 @@
 // The tables that compare trials, with a row for each.
-import ./look { liters }
+import ./grid { Place }
+import ./look { days_if_any, liters }
 import ./report { Line, Report, line_up }
+import ./setting { StreetSetting }
+import ./street { Street }
 import ./tally { Tally }
 import ./trial { Figures }
 
@@ -24,6 +27,30 @@ fn village_cells(trial: Figures) -> List<Text> {
     share(total),
     liters(total.flushed_liters),
     liters(trial.unmet),
+  ]
+}
+
+const street_headings: List<List<Text>> = [
+  ["", "", "Flush", "Routine", "Oldest", "Stale", ""],
+  ["Trial", "Pipe", "for", "flush", "at taps", "share", "Flushed"],
+]
+
+// Each row is of whichever street ended at this one's place in that trial.
+pub fn of_street(trials: [Figures], street: Street) -> Report {
+  titled_table(street.name, street_headings, trials.map(trial => street_cells(trial, street.place)))
+}
+
+fn street_cells(trial: Figures, place: Place) -> List<Text> {
+  street = trial.streets.first_where(street => street.place == place)
+    else return ["{trial.number}", "not laid", "", "", "", "", ""]
+  [
+    "{trial.number}",
+    StreetSetting.diameter.value(street.plan),
+    StreetSetting.flush_time.value(street.plan),
+    StreetSetting.routine.value(street.plan),
+    days_if_any(street.tally.oldest_age),
+    share(street.tally),
+    liters(street.tally.flushed_liters),
   ]
 }
 

@@ -37,7 +37,8 @@ fn start_on_sample(arguments: Str) -> HostProcess {
 test "a village that's kept in the middle of a flush reopens there, paused" with scenarios {
   scenarios.run(main.main, autostart: false, () => {
     first = start_on_sample("ours")
-    press(first, "f ", "Mon 00:04")
+    press(first, "t", "44,800 L")
+    press(first, "cf ", "Mon 00:04")
     expect read_file("ours") is none
     press(first, " k", "Kept, and written to ours")
     written = read_file("ours")
@@ -48,7 +49,8 @@ test "a village that's kept in the middle of a flush reopens there, paused" with
     second = start_command("ours", has_terminal: true)
     press(second, "", "Week 4, Mon 00:04  PAUSED")
     expect screen(second).contains("Farm") and screen(second).contains("Flushing: 4,000 L")
-    press(second, "[[ ", "Mon 00:10")
+    press(second, "c", "No trials yet")
+    press(second, "c[[ ", "Mon 00:10")
     expect screen(second).contains("Last flush: 10,000 L")
     press(second, "nbby", "Week 4, Mon 00:04  PAUSED")
     quit(second)

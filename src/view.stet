@@ -88,14 +88,24 @@ fn report_page(edit app: App) {
 }
 
 fn trials_page(edit app: App) {
-  ui.label("Trials", style: look.strong)
+  ui.row(gap: 2, () => {
+    ui.label("Trials", style: look.strong)
+    ui.label("The clock is stopped on this page.", style: look.muted)
+  })
+
+  ui.separator()
   ui.column(height: :fill, gap: 1, () => if app.trials.is_empty() {
     ui.text("No trials yet. On the map, press t to run a copy of the village for eight weeks.")
   } else {
     trials_table(comparison.of_village(app.trials))
+    if app.village.streets.get(app.compared_street) is some(street) {
+      trials_table(comparison.of_street(app.trials, street))
+    }
   })
 
-  key_line([("c", "map"), ("?", "help"), ("q", "quit")])
+  key_line([("c", "map"), ("←→", "street"), ("?", "help"), ("q", "quit")])
+  if ui.is_pressed(:left) { app.compare_next_street(-1) }
+  if ui.is_pressed(:right) { app.compare_next_street(1) }
   if ui.is_pressed(:char('c')) or ui.is_pressed(:escape) { app.page = :map }
 }
 

@@ -376,7 +376,40 @@ fn Desk.trial(edit self) -> ignorable Text {
 test "a trial measures the sample, and leaves it as it was" {
   var desk = kept_sample()
   expect shows(desk.trial(), "1 60% 90% 2 44,800 L 4% 0 L 0 L")
+  expect desk.screen().contains("Quarry Rd")
+  expect shows(desk.screen(), "1 150 mm 10 min never 16.1 d 100% 0 L")
+  expect desk.press(right).contains("Elm Close") and shows(desk.screen(), "never 9.8 d 100% 0 L")
+  expect desk.press(right).contains("Farm Track") and shows(desk.screen(), "never - - 0 L")
+  expect desk.press(right).contains("Farm Track")
   expect desk.press("c").contains("lay pipe") and desk.app.village == sample.lived_in()
+  expect desk.press("c").contains("Quarry Rd")
+  expect desk.press("c" + up + left.repeat(4) + "c").contains("Church St")
+    and desk.app.cursor is :tank
+  expect desk.press(left + right).contains("High St")
+}
+
+test "three remedies are compared from the same kept village" {
+  var desk = kept_sample()
+  for remedy in ["\x1b[Z+++++++", "cby+++", "cby\t---"] {
+    desk.press(remedy)
+    desk.trial()
+  }
+
+  screen = desk.screen()
+  expect shows(screen, "1 60% 90% 2 36,424 L 3% 40,000 L 0 L")
+  expect shows(screen, "2 60% 90% 1 22,400 L 2% 90,000 L 0 L")
+  expect shows(screen, "3 60% 90% 2 26,600 L 3% 0 L 0 L")
+  expect shows(screen, "1 150 mm 10 min every 7 d 10.5 d 63% 40,000 L")
+  expect shows(screen, "2 150 mm 10 min every 3 d 7.0 d 0% 90,000 L")
+  expect shows(screen, "3 50 mm 10 min never 7.4 d 19% 0 L")
+}
+
+test "trials match a street by its place, and not by its name or when it was laid" {
+  var desk = one_street(Plan { diameter: :mm40 })
+  desk.trial()
+  desk.press("cxw" + down + "d")
+  expect desk.press("c").contains("Market St") and shows(desk.screen(), "1 40 mm")
+  expect desk.press(left).contains("High St") and shows(desk.screen(), "1 not laid")
 }
 
 test "in a trial, one flush wears off, and an open hydrant stays open" {
@@ -393,7 +426,8 @@ test "the latest six trials are listed, until starting over clears them" {
   var desk = kept_sample()
   desk.press("x")
   expect shows(desk.trial(), "1 60% 90% 1 22,400 L 2% 0 L 0 L")
-  desk.press("cby" + down + "kc")
+  expect desk.press("cby" + down + "kc").contains("Quarry Rd")
+    and shows(desk.screen(), "1 not laid")
   for _ in 0..6 {
     desk.press("c")
     desk.trial()
@@ -401,9 +435,12 @@ test "the latest six trials are listed, until starting over clears them" {
 
   rows = desk.screen().lines().filter(line => line.contains("60%")).map(line => "{line[..1]}")
   expect rows == ["2", "3", "4", "5", "6", "7"]
+  expect shows(desk.screen(), "7 150 mm 10 min never 16.1 d 100% 0 L")
+  expect desk.screen().contains("q quit") and not desk.screen().contains("…")
 
   desk.press("cnb")
   expect shows(desk.trial(), "1 60% 90% 0 0 L - 0 L 0 L") and desk.screen().count("60%") == 1
+  expect not desk.press(left + right).contains("Pipe")
   desk.press("cby")
   expect desk.app.village == sample.lived_in()
 }
