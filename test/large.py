@@ -1,6 +1,6 @@
 #!/usr/bin/env python3
 """Sketches 600 streets in the built program, $PROGRAM, runs them for weeks with a hydrant open, and
-checks the report that it prints."""
+checks the report that it prints. It also keeps them in a file, reopens that and runs a trial."""
 import fcntl
 import os
 import pty
@@ -8,14 +8,21 @@ import re
 import select
 import struct
 import subprocess
+import tempfile
 import termios
 import time
 
-keyboard, terminal = pty.openpty()
-fcntl.ioctl(terminal, termios.TIOCSWINSZ, struct.pack("4H", 50, 200, 0, 0))
-program = subprocess.Popen([os.environ["PROGRAM"]], stdin=terminal, stdout=terminal)
-os.close(terminal)
+folder = tempfile.TemporaryDirectory()
 deadline = time.monotonic() + 180
+
+
+def start():
+    keyboard, terminal = pty.openpty()
+    fcntl.ioctl(terminal, termios.TIOCSWINSZ, struct.pack("4H", 50, 200, 0, 0))
+    command = [os.environ["PROGRAM"], os.path.join(folder.name, "large.village")]
+    program = subprocess.Popen(command, stdin=terminal, stdout=terminal)
+    os.close(terminal)
+    return keyboard, program
 
 
 def read():
@@ -36,6 +43,15 @@ def wait_for(pattern):
         seen = seen[-100:] + output
 
 
+def finish():
+    """Quits, and returns all that's printed from the report's date on."""
+    os.write(keyboard, b"q")
+    output = b"".join(iter(read, b"")).decode(errors="replace")
+    assert program.wait() == 0
+    return output[output.rindex("Week "):]
+
+
+keyboard, program = start()
 try:
     wait_for(b"flagged")
 
@@ -51,9 +67,23 @@ try:
     # street's chart is all flush marks, so watch its neighbor's.
     os.write(keyboard, b"o\x1b[D]]]] ")
     wait_for(b"wk 4")
-    os.write(keyboard, b"q")
-    printed = b"".join(iter(read, b"")).decode(errors="replace")
-    assert program.wait() == 0
+    os.write(keyboard, b" k")
+    printed = finish()
+finally:
+    program.kill()
+
+keyboard, program = start()
+try:
+    wait_for(b"PAUSED")
+
+    # Abandon one trial, and let the next finish.
+    os.write(keyboard, b"t")
+    wait_for(b"abandon")
+    os.write(keyboard, b"\x1bc")
+    wait_for(b"No trials yet")
+    os.write(keyboard, b"ct")
+    wait_for(b"Refill")
+    reopened = finish()
 finally:
     program.kill()
 
@@ -67,3 +97,5 @@ assert figure("Pumped in") == sum(map(figure, parts)), printed[-500:]
 assert figure("in the pipes") == 600 * 3534
 assert figure("+ flushed") > 0 and figure("Homes went short by") > 0
 assert len(re.findall(r" L +[\d,]+ L", printed)) == 600
+assert reopened.startswith(printed)
+assert reopened.splitlines()[-1].split()[:3] == ["1", "60%", "90%"], reopened[-500:]
