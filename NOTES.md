@@ -64,7 +64,12 @@ None.
 - A file's village opens paused. If there's no such file, the sample opens running, as with no name.
 - Only `k` writes the file. If that fails, the file stays as it was, and the village is still kept
   until she quits.
-- A file that can't be read, or isn't a whole and sound village, is refused with exit status 1.
+- A file that can't be read, or isn't a whole and sound village, is refused with exit status 1. It has
+  a checksum, so any edit by hand is refused too, even one that leaves a sound village.
+- A village isn't sound if it's too large to count: with a street's setting over 100 million, a tank,
+  a day's use or a clock over a million million, or a total over 2^55 liters. `k` won't write one.
+- If a disk fails just after the file has been replaced, the old one is put back. Only if that fails
+  too is the new one left, whole.
 
 ### Trials
 - A trial runs a copy of the village for eight weeks from that minute, and measures the last four.

@@ -4,7 +4,7 @@ A running model of a village's water mains, for the terminal. It colors water by
 streets whose taps give stale water, and shows what flushing a dead end really achieves.
 
     stet build
-    tmp/main
+    tmp/main [FILE]
 
 It needs a terminal of at least 80 by 24, and looks best in 256 colors.
 
@@ -37,12 +37,32 @@ only 177 liters a minute. Lower the tank's refill levels too, and its flag stays
 | `o` | Open its hydrant, or shut it |
 | Space, `[` `]` | Pause, or run slower or faster, up to a week a second |
 | `r` | The report: each street's oldest water and liters flushed, and where every liter went |
-| `n` | Start over, from a blank sheet or the sample |
+| `k` | Keep the village, and write it to FILE if one was named |
+| `b`, then `y` | Go back to the kept village |
+| `t` | Run a trial on a copy of the village. Esc abandons it |
+| `c` | Compare the latest six trials. Left and right choose a street |
+| `n` | Start over, from a blank sheet or the sample. That clears the trials, but not the kept village |
 | `?` | Help |
-| `q` | Quit, and print the report |
+| `q` | Quit, and print the report and any trials |
 
-It models age and volume, and not pressure or chlorine. Nothing is saved. NOTES.md has the model's
-rules.
+It models age and volume, and not pressure or chlorine. NOTES.md has the model's rules.
+
+## Keeping a village, and comparing remedies
+Keep the village with `k`, apply a remedy, and press `t`. A copy runs untouched for eight weeks, and
+the last four are measured. Then go back with `b`, and try another. Here Quarry Rd is flushed every 7
+days, then every 3, and then narrowed to 50 mm:
+
+```
+       Refill  Refill    Stale     Stale  Stale            Homes
+Trial    from   up to  streets     water  share   Flushed  short
+1         60%     90%        2  36,424 L     3%  40,000 L    0 L
+2         60%     90%        1  22,400 L     2%  90,000 L    0 L
+3         60%     90%        2  26,600 L     3%       0 L    0 L
+```
+
+Given a FILE, the program opens its village, paused, or the sample if there's no such file. Only `k`
+writes it, and trials aren't in it. A file that can't be read, or has been damaged or edited, is
+refused with exit status 1. With no FILE, the kept village lasts until you quit.
 
 ## What's proved
 These hold for any village, in each minute and each change that's made to it. The numbers are those
@@ -73,7 +93,22 @@ starts in a minute that begins at or below the lower level, and gives 600 liters
 upper one. A change to a street's settings, the tank's or a hydrant takes effect, and leaves all the
 others alone. No flush goes on being judged while its street uses no water.
 
+7. **A trial never changes the village.** Its copy starts the same, and does in each minute just what
+   the village would. It's over at exactly eight weeks. A minute of the first four counts for nothing.
+   One of the last four adds just what homes went short, what each hydrant gave, and the liters at
+   each street's taps, each judged stale by its own age. Shares are rounded up, so 0% means no stale
+   liter. That a trial is just those minutes in a row, and its count of stale streets, are only tested.
+8. **Going back gives exactly the village that was kept,** paused, and starting over leaves that one
+   alone. A village that's read from a file's contents equals the one that they were made from. Nothing
+   but keeping writes a file. That every village passes the checks below is only tested.
+9. **No file opens without passing those checks.**
+
 ## What's checked as it runs
+A file is checked whenever it's opened, and before it's written. Its liters have to balance, its pipes
+be full and form a tree on the map, its tank not overflow, and its water be in order of age. No street
+may have a flag without using water, or a record that understates its own chart or last flush. What
+happened earlier can't all be told from a village, so other damage is caught only by a checksum.
+
 No water is younger than 0 minutes, no count overflows, and a street that's asked for exists. The
 program isn't proved free of panics, and the proofs are about the calls that return.
 
@@ -82,8 +117,10 @@ A second, plain village (src/plain_village.tests) moves one liter at a time, and
 pattern of use with the real one. The two run side by side through forks, works on pipes and the
 tank, routine flushes, a dry tank and water old enough to flag a street, both in set stories and
 under random changes. Every liter, flag and hydrant, the ledger and each row of the report have to
-agree.
+agree, and so do the figures of two trials. After each change, the real village's file has to open.
+
+Writing the file is tested on a simulated disk, which fails or loses power at each step in turn.
 
 Pipe sizes, the daily pattern of use, that a long run is just one minute after another, what a flush
 bought, the clock's pace, the screen and the keys are tested by examples and random input. A script
-runs 600 streets through the built program.
+runs 600 streets through the built program, and keeps, reopens and tries them.
