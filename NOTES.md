@@ -1,7 +1,11 @@
 # Notes
 
 ## Open questions
-None.
+1. With the power cut, what should become of works that need more water than the tank holds? The
+   ticket lets her lay, widen and lengthen pipes, but such a pipe can't be filled without breaking
+   rule 3, 6 or 10. So for now those works are refused, and nothing changes.
+2. Should a flush still be judged while the tank is dry? For now it is, by the rules below, so days
+   when no tap ran count toward "not stale 9.0 d later", as they do toward how long it lasted.
 
 ## Rules that must always hold
 1. Every whole liter is accounted for: all that was pumped in is in the tank or a pipe, or was used
@@ -18,6 +22,8 @@ None.
    those weeks would give.
 8. A village that's gone back to, or reopened, runs on exactly as the kept one would have.
 9. No file opens a village that breaks one of these rules.
+10. While the power is cut, not one liter is pumped in.
+11. A village whose power is never cut runs exactly as it would if there were no power cuts.
 
 ## Other rules
 - The tank doesn't mix. It's first in, first out like a pipe, so every liter keeps its true age.
@@ -45,9 +51,10 @@ None.
   fresh. That ends for good if the street has no homes, or no daily use, once the hydrant is shut.
 - The clock crawls while a hydrant that was just opened by hand is running, until the speed is
   changed. It stops while a dialog is open.
-- A new or larger pipe fills from the pipe that feeds it, and the pump makes that up at once. A
-  smaller pipe or tank drains its surplus from the outlet, and a pipe that's dug up drains it all.
-  That water is "drained for works", and isn't counted as flushing or put on the street's row.
+- A new or larger pipe fills from the pipe that feeds it, and the pump makes that up at once if it
+  has power. A smaller pipe or tank drains its surplus from the outlet, and a pipe that's dug up
+  drains it all. That water is "drained for works", and isn't counted as flushing or put on the
+  street's row.
 - A street joins two neighboring places on the map, whatever its length. It can't end at another
   junction, so there are no loops.
 - The report's "past week" is the seven days up to the last noon or midnight. The chart reaches back
@@ -56,6 +63,16 @@ None.
   word can still be cut short there, by ages of 1,000 days beside years of flushing.
 - A street that's dug up leaves the report, but what it flushed stays in the balance.
 - The sample village has already run for three weeks, and its report includes them.
+
+### Power cuts
+- A cut ends any refill. Once the power is back, the pump starts in the first minute that begins at
+  or below the lower level, and doesn't make up for what it missed.
+- During a cut, a new or larger pipe lowers the tank by what it takes to fill. It may take the last
+  liter. If it needs more than the tank holds, the key is refused with a notice, and nothing changes.
+- The top line of every page says NO POWER during a cut. It says TANK DRY instead whenever the tank
+  is empty, with or without power.
+- The cut is part of the village, so it's kept, gone back to and written to the file, and a trial's
+  copy stays without power. Starting over gives power, and so does a file from before there were cuts.
 
 ### Keeping
 - There's always one kept village, at first the one that the program opened on. Only `k` replaces it.
