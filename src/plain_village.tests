@@ -32,6 +32,7 @@ pub data PlainVillage {
   capacity: Int,
   levels: Levels,
   is_pumping: Bool = false,
+  is_cut_off: Bool = false,
   tank: Deque<Int> = Deque(),
   tank_log: List<Outflow> = [],
   streets: List<PlainStreet> = [],
@@ -107,6 +108,11 @@ pub fn PlainVillage.resize_tank(edit self, capacity: Int) {
   @drained += drain(edit @tank, capacity)
 }
 
+pub fn PlainVillage.cut_power(edit self) {
+  @is_cut_off = true
+  @is_pumping = false
+}
+
 // Lets water out until it fits in `room`, and returns how many liters that took.
 fn drain(edit water: Deque<Int>, room: Int) -> Int {
   before = water.size
@@ -121,7 +127,7 @@ pub fn PlainVillage.step(edit self) {
     if is_due and street.hydrant is :shut { street.hydrant = :flushing(street.plan.flush_minutes) }
   }
 
-  @run_pump()
+  if not @is_cut_off { @run_pump() }
   wanted = @streets.map(street => {
     Int(demand.liters_due(street.plan.homes * street.plan.daily_liters_per_home, @now))
   })

@@ -56,6 +56,12 @@ fn Pair.set_tank_levels(edit self, levels: Levels) {
   @compare()
 }
 
+fn Pair.set_power(edit self, has_power: Bool) {
+  @real.set_power(has_power)
+  if has_power { @plain.is_cut_off = false } else { @plain.cut_power() }
+  @compare()
+}
+
 fn Pair.run(edit self, minutes: Size) {
   for _ in 0..minutes {
     tallies = @real.step()
@@ -71,6 +77,7 @@ fn Pair.run(edit self, minutes: Size) {
 // These are quick enough to compare after every minute.
 fn Pair.compare_readings(self) {
   expect @real.now == @plain.now and @real.tank.is_pumping == @plain.is_pumping
+  expect @real.tank.has_power != @plain.is_cut_off
   expect @real.ledger == Ledger {
     pumped: @plain.pumped,
     used: @plain.used,
@@ -230,6 +237,26 @@ test "they agree as hydrants and then homes run the tank dry" {
   expect pair.real.tank.water.liters > 0
 }
 
+test "they agree as a power cut runs the tank dry, through a routine flush, and as it refills" {
+  var pair = forked()
+  pumped = pair.real.ledger.pumped
+  pair.set_plan(1, Plan { ..quiet, flush_every: 1, flush_minutes: 2 })
+  pair.set_power(false)
+  pair.run(2 * day)
+  expect pair.real.tank.water.liters == 0 and pair.real.ledger.pumped == pumped
+  expect pair.real.ledger.flushed == 2 * 177 and pair.real.ledger.unmet > 0
+
+  // A second cut ends the refill above the lower level, so the pump stays off after it.
+  pair.set_power(true)
+  pair.run(1)
+  expect pair.real.tank.is_pumping
+  pair.set_power(false)
+  pair.set_power(true)
+  pair.run(hour)
+  expect pair.real.ledger.pumped == pumped + 600
+  pair.run(day)
+}
+
 // Tries the real village, and compares that with what the plain one does in the next eight weeks.
 fn Pair.compare_trial(self) -> Figures {
   var trial = Trial.new(@real, 1), plain = copy @plain
@@ -270,6 +297,17 @@ test "they agree on a trial with a hydrant left open" {
   pair.set_plan(3, Plan { ..quiet, diameter: :mm25 })
   pair.set_hydrant(3, :open)
   expect pair.compare_trial().total().flushed_liters == 44 * 28 * day
+}
+
+test "they agree on a trial whose tank runs dry in the sixth week of a power cut" {
+  var pair = forked()
+  pair.resize_tank(40_000)
+  pair.set_tank_levels(Levels { start: 40, stop: 80 })
+  pair.run(day)
+  pair.set_power(false)
+  figures = pair.compare_trial()
+  expect 7 * 860 < figures.total().stale_liters < 14 * 860
+  expect figures.total().tap_liters + figures.unmet == 28 * 860
 }
 
 // A number that picks a street is taken modulo how many there are.

@@ -15,25 +15,32 @@ pub type Tank {
   pub readonly levels: Levels,
   pub readonly water: Water,
   pub readonly is_pumping: Bool = false,
+  pub readonly has_power: Bool = true,
 }
   // The tank never overflows.
   claim @water.liters <= @capacity
+  // No refill is under way during a power cut.
+  claim @has_power or not @is_pumping
   // Each of these four says just what it does to the water, and no other method touches it.
   claim every method except [refill, draw, pump_through, resize] { identical(@water, old @water) }
   claim every method except [resize] { @capacity == old @capacity }
   claim every method except [set_levels] { @levels == old @levels }
+  claim every method except [set_power] { @has_power == old @has_power }
 
 pub Tank is Json
 
 // Returns a tank that has just been refilled.
 pub fn Tank.new(capacity: Size, levels: Levels, now: Minute) -> Tank {
+  claim result.has_power
+
   Tank { capacity, levels, water: Water.fresh(capacity * levels.stop / 100, now) }
 }
 
 // The pump gave these liters in a minute, and was left on or off. From the lower level, it gives
-// 600 liters a minute until one more would pass the upper.
+// 600 liters a minute until one more would pass the upper, so long as it has power.
 pub spec fn has_pumped(before: Tank, liters: Int, is_left_on: Bool) -> Bool {
-  runs = before.is_pumping or before.water.liters * 100 <= before.capacity * before.levels.start
+  is_low = before.water.liters * 100 <= before.capacity * before.levels.start
+  runs = before.has_power and (before.is_pumping or is_low)
   (held, top) = (before.water.liters + liters, before.capacity * before.levels.stop)
   0 <= liters <= 600
     and (liters == 0 or (runs and held * 100 <= top))
@@ -47,7 +54,7 @@ pub fn Tank.refill(edit self, now: Minute) -> Size {
   claim @water.each_liter() == (old @water).each_liter() + repeated(now, result)
   claim has_pumped(old self, result, @is_pumping)
 
-  if @water.liters <= @capacity * @levels.start / 100 { @is_pumping = true }
+  if @has_power and @water.liters <= @capacity * @levels.start / 100 { @is_pumping = true }
   if not @is_pumping { return 0 }
 
   room = max(@capacity * @levels.stop / 100 - @water.liters, 0)
@@ -76,6 +83,14 @@ pub fn Tank.pump_through(edit self, liters: Size, now: Minute) -> Water {
 }
 
 pub fn Tank.set_levels(edit self, levels: Levels) { @levels = levels }
+
+// A cut ends any refill, and restoring the power doesn't start one.
+pub fn Tank.set_power(edit self, has_power: Bool) {
+  claim @has_power == has_power and @is_pumping == (old @is_pumping and has_power)
+
+  @has_power = has_power
+  if not has_power { @is_pumping = false }
+}
 
 // Returns how many liters had to be drained because they no longer fit.
 pub fn Tank.resize(edit self, capacity: Size) -> Size {

@@ -25,6 +25,15 @@ test "a lower level of 0 starts the pump when the tank is empty" {
   expect tank.refill(1) == 600
 }
 
+test "with no power the pump gives nothing, even to an empty tank, and doesn't make that up" {
+  var tank = half_to_full()
+  tank.set_power(false)
+  _ = tank.draw(2000)
+  expect tank.refill(1) == 0 and tank.refill(2) == 0 and not tank.is_pumping
+  tank.set_power(true)
+  expect not tank.is_pumping and tank.refill(3) == 600
+}
+
 test "a smaller tank drains only what doesn't fit" {
   var tank = half_to_full()
   expect tank.resize(1500) == 500

@@ -71,6 +71,7 @@ pub type Village {
   // What the trainee chose stays as she left it, and only time or her hand moves a hydrant.
   claim every method except [set_tank_levels] { @tank.levels == old @tank.levels }
   claim every method except [resize_tank] { @tank.capacity == old @tank.capacity }
+  claim every method except [set_power] { @tank.has_power == old @tank.has_power }
   claim every method except [set_plan, dig_up] {
     old @streets.size <= @streets.size
       and every at in 0..old @streets.size { @streets[at].plan == old @streets[at].plan }
@@ -96,6 +97,8 @@ spec fn forgets_nothing(before: [Street], after: [Street]) -> Bool {
 
 // Returns a village that has only its tank.
 pub fn Village.new(tank_capacity: Size, levels: Levels) -> Village {
+  claim result.tank.has_power
+
   tank = Tank.new(tank_capacity, levels, 0)
   Village { ledger: Ledger { pumped: tank.water.liters }, tank }
 }
@@ -407,6 +410,12 @@ pub fn Village.set_tank_levels(edit self, levels: Levels) {
   claim @tank.levels == levels
 
   @tank.set_levels(levels)
+}
+
+pub fn Village.set_power(edit self, has_power: Bool) {
+  claim @tank.has_power == has_power and @tank.is_pumping == (old @tank.is_pumping and has_power)
+
+  @tank.set_power(has_power)
 }
 
 pub fn Village.resize_tank(edit self, capacity: Size) {

@@ -20,7 +20,9 @@ fn small() -> Village {
 // The first version that kept villages wrote this for `small()`. Don't write it again.
 const first_file: [u8] = embed "two_streets.village"
 
-test "a file from the first version still opens" { expect decode(first_file) == small() }
+test "a file from the first version still opens, with power" {
+  expect decode(first_file) == small() and decode(first_file).tank.has_power
+}
 
 test "a village that's read back in the middle of a flush runs on as the kept one does" {
   var kept = sample.lived_in()
@@ -83,6 +85,13 @@ test "a village that breaks a claim of its types is refused" {
     (`"oldest_age":780,"flushed_liters":484`, `"oldest_age":779,"flushed_liters":484`),
   )
   expect decode(forged([change])) fails Flaw.unsound
+}
+
+test "a pump that runs without power is refused, though either is sound by itself" {
+  cut = (`"has_power":true`, `"has_power":false`)
+  pumping = (`"is_pumping":false`, `"is_pumping":true`)
+  expect not decode(forged([cut])).tank.has_power and decode(forged([pumping])).tank.is_pumping
+  expect decode(forged([cut, pumping])) fails Flaw.unsound
 }
 
 test "water that's from the future, or has overtaken older water, is refused" {
