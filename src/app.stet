@@ -2,12 +2,13 @@
 import io
 import ./clock { hour }
 import ./grid { Direction, Place }
+import ./look
 import ./mains { Junction }
 import ./sample
 import ./setting { StreetSetting, TankSetting, Turn }
 import ./street { Hydrant, Plan }
 import ./trial { Figures, Trial }
-import ./village { Village }
+import ./village { TankTooLow, Village }
 import ./village_file { Flaw }
 
 // At each beat, the model runs for `minutes`.
@@ -189,17 +190,23 @@ pub fn App.choose_setting(edit self, by: Int) {
 pub fn App.turn_setting(edit self, turn: Turn) {
   match @cursor {
     :tank => @tank_setting.turn(edit @village, turn)
-    :end_of(at) => @street_setting.turn(edit @village, at, turn)
+    :end_of(at) => @street_setting.turn(edit @village, at, turn) catch e { @refuse_works(e) }
   }
 }
 
 // Lays a street from the cursor, and moves to its end, ready for the next.
 pub fn App.lay(edit self, direction: Direction) {
-  if @village.lay(@cursor, direction, Plan {}) is some(at) {
+  laid = @village.lay(@cursor, direction, Plan {}) catch e { return @refuse_works(e) }
+  if laid is some(at) {
     @cursor = :end_of(at)
   } else {
     @notice = "There's already a junction there. Mains can branch, but they can't form a loop."
   }
+}
+
+fn App.refuse_works(edit self, tank: TankTooLow) {
+  (needed, held) = (look.liters(tank.needed), look.liters(tank.held))
+  @notice = "That takes {needed} to fill. The power is cut, and the tank holds {held}."
 }
 
 // Digs up the street at the cursor, and moves back to where it started.

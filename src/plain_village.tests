@@ -80,16 +80,18 @@ fn PlainVillage.hydrant_rate(self, place: Place) -> Int {
 
 pub fn PlainVillage.lay(edit self, from: Place, to: Place, plan: Plan) {
   if to == tank_place or @streets.any(street => street.to == to) { return }
+  if @is_cut_off and volume(plan, plan.meters) > @tank.size { return }
   @streets.push(PlainStreet { from, to, plan })
   @set_plan(@streets.size - 1, plan)
 }
 
 pub fn PlainVillage.set_plan(edit self, at: Int, plan: Plan) {
+  liters = volume(plan, plan.meters)
+  if @is_cut_off and liters > @streets[at].pipe.size + @tank.size { return }
   @streets[at].plan = plan
   if plan.homes == 0 or plan.daily_liters_per_home == 0 { @streets[at].tap_age = none }
-  liters = volume(plan, plan.meters)
   while @streets[at].pipe.size < liters {
-    @pump_liter()
+    if not @is_cut_off { @pump_liter() }
     entering = @pull_liter(@streets[at].from)
     @streets[at].pipe.push_back(entering)
   }

@@ -29,7 +29,8 @@ pub fn lived_in() -> Village {
 }
 
 fn lay(edit village: Village, from: Junction, direction: Direction, plan: Plan) -> Junction {
-  :end_of(village.lay(from, direction, plan) else panic("the sample's streets don't cross"))
+  laid = village.lay(from, direction, plan) catch _ { panic("the sample has power") }
+  :end_of(laid else panic("the sample's streets don't cross"))
 }
 
 test "the sample has stale dead ends, and an empty one that's older still but isn't flagged" {

@@ -9,7 +9,7 @@ import ./street { Diameter, Hydrant, Plan }
 import ./tally { Tally }
 import ./tank { Levels }
 import ./trial { Figures, StreetFigures, Trial }
-import ./village { Ledger, Village }
+import ./village { Ledger, TankTooLow, Village }
 import ./village_file
 import ./water { Water }
 
@@ -19,15 +19,16 @@ fn Pair.new(capacity: Size, levels: Levels) -> Pair {
   Pair { real: Village.new(capacity, levels), plain: PlainVillage.new(capacity, levels) }
 }
 
+// Each village decides for itself whether to refuse works, and the comparison shows if they differ.
 fn Pair.lay(edit self, from: Junction, direction: Direction, plan: Plan) {
-  _ = @real.lay(from, direction, plan)
+  _ = @real.lay(from, direction, plan) catch TankTooLow(_) {}
   start = if from is :end_of(at) { @plain.streets[at].to } else { tank_place }
   @plain.lay(start, start.next(direction), plan)
   @compare()
 }
 
 fn Pair.set_plan(edit self, at: Size, plan: Plan) {
-  @real.set_plan(at, plan)
+  @real.set_plan(at, plan) catch TankTooLow(_) {}
   @plain.set_plan(at, plan)
   @compare()
 }
@@ -103,7 +104,7 @@ fn Pair.compare(self) {
     plain = @plain.streets[at]
     pipe = @real.mains.pipes[at]
     expect @real.place_of(pipe.feeder) == plain.from and street.place == plain.to
-    expect pipe.water == as_water(plain.pipe)
+    expect street.plan == plain.plan and pipe.water == as_water(plain.pipe)
     expect street.record.oldest_age == oldest_age(plain.log)
     expect street.record.flushed_liters == flushed(plain.log)
     @compare_past_week(street.record.history, plain.log)
@@ -257,6 +258,23 @@ test "they agree as a power cut runs the tank dry, through a routine flush, and 
   pair.run(day)
 }
 
+test "they agree on works during a power cut, until the tank is too low for them" {
+  var pair = forked()
+  pair.run(2 * day)
+  pair.set_power(false)
+  held = pair.real.tank.water.liters
+  pair.lay(:end_of(4), :right, busy)
+  pair.set_plan(3, Plan { ..quiet, meters: 150 })
+  pair.set_plan(1, Plan { ..quiet, diameter: :mm25 })
+  expect pair.real.tank.water.liters == held - 79 - 99
+
+  before = pair.real
+  pair.lay(:tank, :down, Plan {})
+  pair.set_plan(4, Plan { ..quiet, diameter: :mm150, homes: 0 })
+  expect pair.real == before
+  pair.run(hour)
+}
+
 // Tries the real village, and compares that with what the plain one does in the next eight weeks.
 fn Pair.compare_trial(self) -> Figures {
   var trial = Trial.new(@real, 1), plain = copy @plain
@@ -323,6 +341,7 @@ type Change =
   | crowd(at: u8, minutes: u8)
   | resize_tank(u8)
   | set_tank_levels(Levels)
+  | switch_power
   | run_minutes(u8)
   | run_until_nearly_nine
 
@@ -357,6 +376,7 @@ fn Pair.make(edit self, change: Change) {
     }
     :resize_tank(tens) => @resize_tank(Int(tens) * 10)
     :set_tank_levels(levels) => @set_tank_levels(levels)
+    :switch_power => @set_power(not @real.tank.has_power)
     :run_minutes(minutes) => @run(minutes)
     :run_until_nearly_nine => @run((9 * hour - 1 - @real.now).floor_mod(day))
   }

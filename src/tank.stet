@@ -75,6 +75,7 @@ pub fn Tank.draw(edit self, liters: Size) -> Water {
 
 // Pumps in some liters at once and returns as many from the outlet, which leaves the level alone.
 pub fn Tank.pump_through(edit self, liters: Size, now: Minute) -> Water {
+  proved require @has_power
   claim result.liters == liters and @water.liters == old @water.liters
   claim (old @water).each_liter() + repeated(now, liters)
     == result.each_liter() + @water.each_liter()

@@ -25,6 +25,9 @@ pub data Ledger {
   unmet: Size = 0,
 }
 
+// Works are refused if the power is cut and they'd take more to fill than the tank holds.
+pub data TankTooLow { needed: Size, held: Size }
+
 // Street i's water is in pipe i of the mains.
 pub type Village {
   pub readonly now: Minute = 0,
@@ -49,6 +52,8 @@ pub type Village {
   claim every method except [dig_up] { forgets_nothing(old @streets, @streets) }
   // Every pipe is full.
   claim every at in 0..@streets.size { @mains.pipes[at].water.liters == @streets[at].plan.volume() }
+  // While the power is cut, not one liter is pumped in.
+  claim every method { old @tank.has_power or @ledger.pumped == old @ledger.pumped }
   // Only time uses or flushes water, and only works drain it.
   claim every method except [step, run] {
     @now == old @now
@@ -327,7 +332,10 @@ pub fn Village.junction_at(self, place: Place) -> Junction? {
 // Lays a street from a junction to the next place, and returns its index. Returns none if there's a
 // junction there already, since that would make a loop.
 pub fn Village.lay(edit self, from: Junction, direction: Direction, plan: Plan) -> Size? {
-  claim if result is some(at) {
+  spec is_free = (old self).junction_at((old self).place_of(from).next(direction)) is none
+  claim fails == (is_free and not (old self).can_fill(plan.volume()))
+  claim if succeeds { (result is not none) == is_free }
+  claim if succeeds and result is some(at) {
     at == old @streets.size
       and @streets.size == at + 1
       and @streets[at].plan == plan
@@ -336,7 +344,7 @@ pub fn Village.lay(edit self, from: Junction, direction: Direction, plan: Plan) 
     identical(self, old self)
   }
 
-  claim if result is some(at) {
+  claim if succeeds and result is some(at) {
     any laid: Mains {
       has_laid(old @mains.pipes, laid.pipes, from) and is_fitted(old self, laid.pipes, self, at)
     }
@@ -344,6 +352,7 @@ pub fn Village.lay(edit self, from: Junction, direction: Direction, plan: Plan) 
 
   place = @place_of(from).next(direction)
   if @junction_at(place) is not none { return none }
+  @check_supply(plan.liters_held())
 
   // It starts with no length, so that its empty pipe is full, and then grows like any other.
   at = @streets.size
@@ -354,8 +363,21 @@ pub fn Village.lay(edit self, from: Junction, direction: Direction, plan: Plan) 
   at
 }
 
+spec fn Village.can_fill(self, liters: Int) -> Bool {
+  @tank.has_power or liters <= @tank.water.liters
+}
+
+fn Village.check_supply(self, liters: Int) {
+  claim succeeds == @can_fill(liters)
+
+  if not @tank.has_power and liters > @tank.water.liters {
+    fail TankTooLow { needed: liters, held: @tank.water.liters }
+  }
+}
+
 // Pipe `at` of `pipes` has been given its new size. A smaller one has drained its surplus. A larger
-// one has drawn from the front of the tank's queue, and the pump has added as much at the back.
+// one has drawn from the front of the tank's queue, and the pump, if it has power, has added as
+// much at the back.
 spec fn is_fitted(before: Village, pipes: [Pipe], after: Village, at: Size) -> Bool {
   if not (at < pipes.size == after.mains.pipes.size) { return false }
   extra = after.mains.pipes[at].water.liters - pipes[at].water.liters
@@ -365,27 +387,35 @@ spec fn is_fitted(before: Village, pipes: [Pipe], after: Village, at: Size) -> B
       and identical(after.tank, before.tank)
   }
 
-  queue = before.tank.water.each_liter() + repeated(before.now, extra)
-  toward(pipes, pipes[at].feeder, extra, queue[..extra]).widens(at, after.mains.pipes)
+  made_up = if before.tank.has_power { extra } else { 0 }
+  queue = before.tank.water.each_liter() + repeated(before.now, made_up)
+  extra <= queue.size
+    and toward(pipes, pipes[at].feeder, extra, queue[..extra]).widens(at, after.mains.pipes)
     and after.tank.water.each_liter() == queue[extra..]
     and after.ledger.drained == before.ledger.drained
 }
 
 // Also makes the street's pipe hold what the plan says. The pump makes up for a larger pipe at
-// once, so that one can be filled whatever the tank's level is.
+// once, so that one can be filled whatever the tank's level is. With no power, the tank has to
+// hold enough.
 pub fn Village.set_plan(edit self, at: Size, plan: Plan) {
   require at < @streets.size
-  claim @streets.size == old @streets.size and @streets[at].plan == plan
+  claim succeeds == (old self).can_fill(plan.volume() - old @streets[at].plan.volume())
+  claim if fails { identical(self, old self) }
+  claim @streets.size == old @streets.size and if succeeds { @streets[at].plan == plan }
   claim every other, street in old @streets { other == at or @streets[other].plan == street.plan }
-  claim is_fitted(old self, old @mains.pipes, self, at)
+  claim if succeeds { is_fitted(old self, old @mains.pipes, self, at) }
 
-  @streets[at].set_plan(plan)
   extra = plan.liters_held() - @mains.pipes[at].water.liters
-  if extra > 0 {
+  @check_supply(extra)
+  @streets[at].set_plan(plan)
+  if extra <= 0 {
+    @ledger.drained += @mains.narrow(at, -extra).liters
+  } else if @tank.has_power {
     @ledger.pumped += extra
     @mains.widen(at, @tank.pump_through(extra, @now))
   } else {
-    @ledger.drained += @mains.narrow(at, -extra).liters
+    @mains.widen(at, @tank.draw(extra))
   }
 }
 

@@ -149,6 +149,33 @@ test "a pipe that's larger than the whole tank can be filled" {
   expect village.mains.pipes[1].water.liters == 353_429 and village.tank.water.liters == 20_000
 }
 
+test "with no power, works can take the tank's last liter, but not one more" {
+  var village = with_dead_end(quiet)
+  village.set_power(false)
+  var lower = copy village
+  village.resize_tank(3534)
+  lower.resize_tank(3533)
+
+  before = lower
+  longer = Plan { ..quiet, meters: 400 }
+  expect lower.lay(:tank, :up, quiet) fails TankTooLow { needed: 3534, held: 3533 }
+  expect lower.set_plan(1, longer) fails TankTooLow { needed: 3535, held: 3533 }
+  expect lower.lay(:tank, :right, quiet) is none and lower == before
+
+  expect village.lay(:tank, :up, quiet) == 2 and village.tank.water.liters == 0
+  expect village.ledger.pumped == 20_000 + 2 * 3534
+}
+
+test "with no power and a dry tank, works that need no water still go ahead" {
+  var village = with_dead_end(quiet)
+  village.set_power(false)
+  village.run(day)
+  village.set_plan(0, Plan { homes: 3 })
+  village.set_plan(1, Plan { ..quiet, diameter: :mm50 })
+  expect village.streets[0].plan.homes == 3 and village.ledger.drained == 3534 - 393
+  expect village.dig_up(1) and village.tank.water.liters == 0
+}
+
 // The dead end has been stale for days, and it's eight in the morning.
 fn gone_stale() -> Village {
   var village = with_dead_end(quiet)
