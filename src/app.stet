@@ -220,6 +220,8 @@ pub fn App.dig_up(edit self) {
   }
 }
 
+pub fn App.switch_power(edit self) { @village.set_power(not @village.tank.has_power) }
+
 // Opens the hydrant at the cursor for its street's flush time.
 pub fn App.flush(edit self) {
   at = @hydrant_at_cursor() else return

@@ -6,7 +6,7 @@ import ./clock { Minute, day }
 import ./flush { Flush }
 import ./look
 import ./setting { StreetSetting, TankSetting }
-import ./tank { pump_liters_per_minute }
+import ./tank { Tank, pump_liters_per_minute }
 
 const columns = 30
 
@@ -58,7 +58,12 @@ fn tank_lines(app: App) {
     "Oldest water",
     look.days_if_any(tank.water.oldest().map(pumped_at => Size(village.now - pumped_at))),
   )
-  line("Pump", if tank.is_pumping { "{look.liters(pump_liters_per_minute)}/min" } else { "off" })
+  line("Pump", pump_state(tank))
+}
+
+fn pump_state(tank: Tank) -> Text {
+  if not tank.has_power { return "no power" }
+  if tank.is_pumping { "{look.liters(pump_liters_per_minute)}/min" } else { "off" }
 }
 
 // Says in one line what the selected street's last flush achieved.

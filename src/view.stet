@@ -66,6 +66,7 @@ fn map_page(edit app: App) {
   key_line([
     ("f", "flush"),
     ("o", "open/shut"),
+    ("p", "power"),
     ("space", "pause"),
     ("[]", "speed"),
     ("r", "report"),
@@ -141,6 +142,7 @@ fn map_keys(edit app: App) {
 
   if ui.is_pressed(:char('f')) { app.flush() }
   if ui.is_pressed(:char('o')) { app.open_or_shut() }
+  if ui.is_pressed(:char('p')) { app.switch_power() }
   if ui.is_pressed(:char('x')) { app.dig_up() }
   if ui.is_pressed(:char('r')) { app.page = :report }
   if ui.is_pressed(:char('n')) { app.dialog = :start_over }
@@ -211,6 +213,7 @@ const help = """
     4. Lower the tank's refill levels, which freshens every street but
        leaves less water in reserve.
 
+  p cuts the pump's power or restores it, to show what the reserve is for.
   k keeps the village, and b goes back to it, which undoes a remedy.
   t runs a trial of eight weeks on a copy, and c compares the trials.
   """
@@ -237,7 +240,12 @@ fn header(app: App) {
     }
 
     ui.spacer()
-    if app.village.tank.water.liters == 0 { ui.label("TANK DRY", style: look.alarm) }
+    if app.village.tank.water.liters == 0 {
+      ui.label("TANK DRY", style: look.alarm)
+    } else if not app.village.tank.has_power {
+      ui.label("NO POWER", style: look.alarm)
+    }
+
     ui.label("{flagged} flagged", style: if flagged > 0 { look.alarm } else { look.muted })
   })
 }

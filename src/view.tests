@@ -481,3 +481,106 @@ test "at 80 by 24, the keys for keeping and trials are on the map and in the hel
   screen = desk.press("?")
   expect help.lines().all(line => screen.contains(line)) and screen.contains("esc back")
 }
+
+// Runs the village to a time in its fourth week, such as "Tue 00:00", and returns the screen.
+fn Desk.run_to(edit self, time: Str) -> ignorable Text {
+  while look.date(@app.village.now) != "Week 4, {time}" {
+    expect @app.village.now < 4 * clock.week
+    @app.village.step()
+  }
+
+  @screen()
+}
+
+// Returns the warnings on the top line.
+fn warnings(screen: Str) -> List<Str> {
+  ["NO POWER", "TANK DRY"].filter(warning => screen.lines()[0].contains(warning))
+}
+
+// Returns the liters in the tank, and all that have been pumped in.
+fn Desk.held_and_pumped(self) -> (Int, Int) {
+  (@app.village.tank.water.liters, @app.village.ledger.pumped)
+}
+
+// These keys move the sample's cursor there from Quarry Rd.
+const to_the_tank = up + left.repeat(4)
+
+test "with the power cut the sample runs dry, and the pump starts again once it's back" {
+  var desk = kept_sample()
+  expect warnings(desk.screen()) == [] and desk.held_and_pumped() == (132_430, 1_163_378)
+  expect warnings(desk.press("p")) == ["NO POWER"]
+  expect shows(desk.press(to_the_tank), "Pump no power")
+  expect shows(desk.run_to("Tue 00:00"), "Holds 86,030 L")
+  expect warnings(desk.run_to("Wed 20:09")) == ["NO POWER"]
+  screen = desk.run_to("Wed 20:10")
+  expect warnings(screen) == ["TANK DRY"]
+  expect shows(screen, "Holds 0 L") and shows(screen, "Pump no power")
+  desk.run_to("Thu 00:00")
+  balance = desk.press("r")
+  expect shows(balance, "Homes went short by 6,770 L") and shows(balance, "Pumped in 1,163,378 L")
+
+  desk.press("rp")
+  expect warnings(desk.run_to("Thu 00:01")) == [] and desk.held_and_pumped() == (595, 1_163_978)
+  desk.run_to("Fri 00:00")
+  expect shows(desk.press("r"), "Homes went short by 6,770 L")
+}
+
+test "a cut ends a refill, and the pump then waits for the lower level" {
+  var desk = kept_sample()
+  desk.press("p" + to_the_tank)
+  desk.run_to("Tue 00:00")
+  desk.press("p")
+  expect shows(desk.run_to("Tue 00:10"), "Pump 600 L/min")
+  expect desk.held_and_pumped() == (91_943, 1_169_378)
+  expect shows(desk.press("pp"), "Pump off")
+  expect shows(desk.run_to("Tue 05:05"), "Pump off") and desk.held_and_pumped().1 == 1_169_378
+  expect shows(desk.run_to("Tue 05:06"), "Pump 600 L/min") and desk.held_and_pumped().1 == 1_169_978
+}
+
+test "works lower the tank while the power is cut, and are made up once it's back" {
+  var desk = kept_sample()
+  expect shows(desk.press("p+"), "Pipe - 200 mm +") and desk.held_and_pumped().0 == 126_245
+  expect shows(desk.press("sr"), "in the pipes 66,267 L")
+  expect desk.held_and_pumped() == (122_711, 1_163_378)
+  desk.press("rps")
+  expect desk.held_and_pumped() == (122_711, 1_166_912)
+}
+
+test "works that the tank can't fill during a cut are refused, and the screen says why" {
+  var desk = kept_sample()
+  desk.press("p")
+  desk.run_to("Wed 20:00")
+  before = desk.app.village
+  (keys, needed) = each(("s", "3,534 L"), ("+", "6,185 L"), ("\t+", "884 L"))
+  held = look.liters(before.tank.water.liters)
+  expect desk.press(keys)
+    .contains("That takes {needed} to fill. The power is cut, and the tank holds {held}.")
+  expect desk.app.village == before and desk.app.cursor == :end_of(9)
+  expect desk.press("w").contains("can't form a loop")
+}
+
+test "a flush during a cut comes out of the tank" {
+  var desk = kept_sample()
+  desk.press("pf")
+  screen = desk.run_to("Mon 00:10")
+  expect screen.contains("Hydrant, shut") and screen.contains("Last flush: 10,000 L")
+  expect desk.held_and_pumped() == (122_343, 1_163_378)
+}
+
+test "every page warns of a cut or a dry tank, and p only works on the map" {
+  var desk = kept_sample()
+  (time, warning) = each(("Mon 00:00", "NO POWER"), ("Thu 00:00", "TANK DRY"))
+  desk.press("p")
+  desk.run_to(time)
+  for key in ["r", "c", "?", "b", "n"] {
+    expect warnings(desk.press("{key}p")) == [warning] and not desk.app.village.tank.has_power
+    expect warnings(desk.press(escape)) == [warning]
+  }
+}
+
+test "at 80 by 24, the key for the power is on the map and in the help" {
+  var desk = kept_sample()
+  expect desk.screen()
+    .contains("f flush  o open/shut  p power  space pause  [] speed  r report  ? help  q quit")
+  expect desk.press("?").contains("p cuts the pump's power or restores it")
+}
