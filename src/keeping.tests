@@ -111,3 +111,35 @@ test "k writes the file after starting over too, and the next key isn't lost" wi
     expect read_file("ours") == village_file.encode(sample.blank())
   })
 }
+
+test "a power cut is kept, gone back to and reopened, but not started over with" with scenarios {
+  scenarios.run(main.main, autostart: false, () => {
+    first = start_on_sample("ours")
+    press(first, "p", "NO POWER")
+    press(first, "k", "Kept, and written to ours")
+    press(first, "pb", "Go back?")
+    expect not screen(first).contains("NO POWER")
+    press(first, "y", "NO POWER")
+    quit(first)
+
+    second = start_command("ours", has_terminal: true)
+    press(second, "", "Week 4, Mon 00:00  PAUSED")
+    expect screen(second).contains("NO POWER")
+    press(second, "nv", "6 hours/s")
+    expect not screen(second).contains("NO POWER")
+    quit(second)
+  })
+}
+
+const file_from_before_cuts: [u8] = embed "two_streets.village"
+
+test "a file that was kept before there were power cuts opens with power" with scenarios {
+  scenarios.run(main.main, autostart: false, () => {
+    write_file("ours", file_from_before_cuts)
+    program = start_command("ours", has_terminal: true)
+    press(program, "", "Week 1, Mon 13:01  PAUSED")
+    expect not screen(program).contains("NO POWER")
+    press(program, "p", "NO POWER")
+    quit(program)
+  })
+}

@@ -44,6 +44,11 @@ pub type Trial {
   // The settings that it lists are those that the copy runs with, from start to end.
   claim @figures.levels == @village.tank.levels and @figures.streets.size == @village.streets.size
   claim every at, street in @village.streets { @figures.streets[at].plan == street.plan }
+  // A copy that starts without power stays so, and nothing is pumped into it.
+  claim every method { @village.tank.has_power == old @village.tank.has_power }
+  claim every method {
+    old @village.tank.has_power or @village.ledger.pumped == old @village.ledger.pumped
+  }
 
 pub fn Trial.new(village: Village, number: Size) -> Trial {
   claim identical(result.village, village) and result.minutes_run == 0

@@ -584,3 +584,17 @@ test "at 80 by 24, the key for the power is on the map and in the help" {
     .contains("f flush  o open/shut  p power  space pause  [] speed  r report  ? help  q quit")
   expect desk.press("?").contains("p cuts the pump's power or restores it")
 }
+
+test "a trial's copy stays without power for all eight weeks" {
+  var desk = kept_sample()
+  desk.press("p")
+  expect shows(desk.trial(), "1 60% 90% 0 0 L - 0 L 1,299,200 L")
+  expect warnings(desk.press("c")) == ["NO POWER"]
+  expect desk.held_and_pumped() == (132_430, 1_163_378)
+}
+
+test "going back undoes a cut, and starting over gives a village with power" {
+  var desk = kept_sample()
+  expect warnings(desk.press("p" + each("by", "nv", "nb"))) == []
+  expect desk.app.village.tank.has_power
+}

@@ -1,6 +1,7 @@
 #!/usr/bin/env python3
 """Sketches 600 streets in the built program, $PROGRAM, runs them for weeks with a hydrant open, and
-checks the report that it prints. It also keeps them in a file, reopens that and runs a trial."""
+checks the report that it prints. It also keeps them in a file, reopens that and runs a trial,
+and then does the same with the power cut."""
 import fcntl
 import os
 import pty
@@ -87,9 +88,30 @@ try:
 finally:
     program.kill()
 
+keyboard, program = start()
+try:
+    wait_for(b"PAUSED")
 
-def figure(title):
-    return int(re.search(re.escape(title) + r" +([\d,]+) L", printed)[1].replace(",", ""))
+    # Cut the power, run on at top speed for some weeks, and keep that.
+    os.write(keyboard, b"p]]]] ")
+    wait_for(b"wk 8")
+    os.write(keyboard, b" k")
+    finish()
+finally:
+    program.kill()
+
+keyboard, program = start()
+try:
+    wait_for(b"PAUSED")
+    os.write(keyboard, b"t")
+    wait_for(b"Refill")
+    unpowered = finish()
+finally:
+    program.kill()
+
+
+def figure(title, report=printed):
+    return int(re.search(re.escape(title) + r" +([\d,]+) L", report)[1].replace(",", ""))
 
 
 parts = ["used at taps", "+ flushed", "drained for works", "in the tank", "in the pipes"]
@@ -99,3 +121,7 @@ assert figure("+ flushed") > 0 and figure("Homes went short by") > 0
 assert len(re.findall(r" L +[\d,]+ L", printed)) == 600
 assert reopened.startswith(printed)
 assert reopened.splitlines()[-1].split()[:3] == ["1", "60%", "90%"], reopened[-500:]
+assert figure("Pumped in", unpowered) == figure("Pumped in")
+assert figure("Pumped in") == sum(figure(part, unpowered) for part in parts), unpowered[-500:]
+assert figure("in the tank", unpowered) == 0 and figure("in the pipes", unpowered) == 600 * 3534
+assert unpowered.splitlines()[-1].endswith(f" {28 * 600 * 4 * 400:,} L"), unpowered[-500:]
