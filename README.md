@@ -35,6 +35,7 @@ only 177 liters a minute. Lower the tank's refill levels too, and its flag stays
 | Tab, then `-` `+` | Choose a setting and change it. A street has its pipe, homes, daily use and flushing, and the tank has its size and refill levels |
 | `f` | Flush the street for its set time |
 | `o` | Open its hydrant, or shut it |
+| `p` | Cut the pump's power, or restore it |
 | Space, `[` `]` | Pause, or run slower or faster, up to a week a second |
 | `r` | The report: each street's oldest water and liters flushed, and where every liter went |
 | `k` | Keep the village, and write it to FILE if one was named |
@@ -46,6 +47,14 @@ only 177 liters a minute. Lower the tank's refill levels too, and its flag stays
 | `q` | Quit, and print the report and any trials |
 
 It models age and volume, and not pressure or chlorine. NOTES.md has the model's rules.
+
+## Cutting the power
+Low refill levels freshen the water, and `p` shows what they cost. With the power cut, the top line
+says NO POWER, and the village lives on what its tank holds. The sample's lasts from Monday 00:00 to
+Wednesday 20:10, when the top line says TANK DRY and homes start to go short.
+
+A new or larger pipe then fills from the tank alone, and is refused if the tank holds too little. The
+cut is part of the village, so it's kept with it, and a trial has no power for all eight weeks.
 
 ## Keeping a village, and comparing remedies
 Keep the village with `k`, apply a remedy, and press `t`. A copy runs untouched for eight weeks, and
@@ -88,10 +97,11 @@ of the rules in NOTES.md. The proofs end at the model's figures, and don't cover
    want, how much an open hydrant draws, and that the rounding evens out over days are only tested.
 
 Hydrants keep their times too. A routine flush starts at 09:00 on every nth day, and leaves an open
-hydrant alone. A timed flush shuts after its minutes, and a shut hydrant gives nothing. The pump
-starts in a minute that begins at or below the lower level, and gives 600 liters a minute up to the
-upper one. A change to a street's settings, the tank's or a hydrant takes effect, and leaves all the
-others alone. No flush goes on being judged while its street uses no water.
+hydrant alone. A timed flush shuts after its minutes, and a shut hydrant gives nothing. With power,
+the pump starts in a minute that begins at or below the lower level, and gives 600 liters a minute up
+to the upper one. A change to a street's settings, the tank's or a hydrant takes effect, unless it's
+refused as in 10, and leaves all the others alone. No flush goes on being judged while its street
+uses no water.
 
 7. **A trial never changes the village.** Its copy starts the same, and does in each minute just what
    the village would. It's over at exactly eight weeks. A minute of the first four counts for nothing.
@@ -102,12 +112,19 @@ others alone. No flush goes on being judged while its street uses no water.
    alone. A village that's read from a file's contents equals the one that they were made from. Nothing
    but keeping writes a file. That every village passes the checks below is only tested.
 9. **No file opens without passing those checks.**
+10. **While the power is cut, not one liter is pumped in,** as time passes, for works or in a trial.
+    A cut ends a refill, restoring the power doesn't start one, and neither time nor any other change
+    to a village switches the power. A new or larger pipe lowers the tank by just what it takes.
+    Works are refused for want of water just when the power is cut and the tank holds less than that,
+    and then nothing changes. That an older file opens with power is only tested, and so is rule 11,
+    that a village whose power is never cut runs as it did before there were cuts.
 
 ## What's checked as it runs
 A file is checked whenever it's opened, and before it's written. Its liters have to balance, its pipes
-be full and form a tree on the map, its tank not overflow, and its water be in order of age. No street
-may have a flag without using water, or a record that understates its own chart or last flush. What
-happened earlier can't all be told from a village, so other damage is caught only by a checksum.
+be full and form a tree on the map, its tank not overflow, and its water be in order of age. Its pump
+can't be running without power. No street may have a flag without using water, or a record that
+understates its own chart or last flush. What happened earlier can't all be told from a village, so
+other damage is caught only by a checksum.
 
 No water is younger than 0 minutes, no count overflows, and a street that's asked for exists. The
 program isn't proved free of panics, and the proofs are about the calls that return.
@@ -115,12 +132,13 @@ program isn't proved free of panics, and the proofs are about the calls that ret
 ## What's only tested
 A second, plain village (src/plain_village.tests) moves one liter at a time, and shares only the daily
 pattern of use with the real one. The two run side by side through forks, works on pipes and the
-tank, routine flushes, a dry tank and water old enough to flag a street, both in set stories and
-under random changes. Every liter, flag and hydrant, the ledger and each row of the report have to
-agree, and so do the figures of two trials. After each change, the real village's file has to open.
+tank, routine flushes, power cuts, a dry tank and water old enough to flag a street, both in set
+stories and under random changes. Every liter, flag and hydrant, the ledger and each row of the
+report have to agree, and so do the figures of three trials. After each change, the real village's
+file has to open.
 
 Writing the file is tested on a simulated disk, which fails or loses power at each step in turn.
 
 Pipe sizes, the daily pattern of use, that a long run is just one minute after another, what a flush
 bought, the clock's pace, the screen and the keys are tested by examples and random input. A script
-runs 600 streets through the built program, and keeps, reopens and tries them.
+runs 600 streets through the built program, and keeps, reopens and tries them, with power and without.
