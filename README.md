@@ -75,7 +75,9 @@ refused with exit status 1. With no FILE, the kept village lasts until you quit.
 
 ## What's proved
 These hold for any village, in each minute and each change that's made to it. The numbers are those
-of the rules in NOTES.md. The proofs end at the model's figures, and don't cover how they're shown.
+of the rules in NOTES.md. The proofs cover the model's figures. It's only tested that each key asks
+for the right change, that the screen shows those figures, and that a long run or a trial is just one
+minute after another. REVIEWS.md lists the known bugs.
 
 1. **Every liter is accounted for.** The liters pumped in equal those in the tank and pipes, plus
    those used, flushed and drained. What taps give is booked as used, what hydrants give as flushed,
@@ -86,8 +88,9 @@ of the rules in NOTES.md. The proofs end at the model's figures, and don't cover
 3. **Every pipe is full, and advances by exactly what's drawn beyond it.** Digging up a dead end
    leaves the other pipes joined as they were, with the water that they had.
 4. **Flags come from the taps.** In a minute when a street's taps run, it's flagged just if a liter
-   that reached them was over 7 days old. Nothing else changes a flag, except that a street with no
-   homes, or no daily use, never has one.
+   that reached them was over 7 days old. While they're dry, the flag stays as it was, however old
+   the water in the pipe gets. A street with no homes, or no daily use, never has one. Nothing else
+   changes a flag.
 5. **A street's record is never understated.** Its oldest age rises to that of the oldest liter at
    its taps, and its flushed total by what its hydrant gave. Nothing else changes either, for as long
    as the street is there. The past week's figures are only tested.
@@ -95,29 +98,32 @@ of the rules in NOTES.md. The proofs end at the model's figures, and don't cover
    have. Homes get all that they want unless the tank runs dry. Then they share in proportion, to
    within a liter each minute, the rest is counted as short, and hydrants get nothing. How much homes
    want, how much an open hydrant draws, and that the rounding evens out over days are only tested.
-
-Hydrants keep their times too. A routine flush starts at 09:00 on every nth day, and leaves an open
-hydrant alone. A timed flush shuts after its minutes, and a shut hydrant gives nothing. With power,
-the pump starts in a minute that begins at or below the lower level, and gives 600 liters a minute up
-to the upper one. A change to a street's settings, the tank's or a hydrant takes effect, unless it's
-refused as in 10, and leaves all the others alone. No flush goes on being judged while its street
-uses no water.
-
-7. **A trial never changes the village.** Its copy starts the same, and does in each minute just what
-   the village would. It's over at exactly eight weeks. A minute of the first four counts for nothing.
-   One of the last four adds just what homes went short, what each hydrant gave, and the liters at
-   each street's taps, each judged stale by its own age. Shares are rounded up, so 0% means no stale
-   liter. That a trial is just those minutes in a row, and its count of stale streets, are only tested.
-8. **Going back gives exactly the village that was kept,** paused, and starting over leaves that one
-   alone. A village that's read from a file's contents equals the one that they were made from. Nothing
-   but keeping writes a file. That every village passes the checks below is only tested.
-9. **No file opens without passing those checks.**
+7. **A trial never changes the village.** It runs an exact copy for eight weeks, which does in each
+   minute what the village would. Only the last four weeks count. Each of their minutes adds what
+   homes went short, what each hydrant gave, and the liters at each street's taps, each judged stale
+   by its own age. Shares are rounded up, so 0% means no stale liter. That `t` copies the village on
+   the screen, the count of stale streets, and matching streets between trials are only tested.
+8. **Going back gives exactly the village that was kept,** paused. Starting over leaves the kept one
+   alone. Turning a village into a file's text and back changes nothing in it. Writing that text to
+   the disk, and opening the same village from there, are only tested.
+9. **A file is checked every time it's opened,** and its village is refused if it fails. The checks
+   are listed below. That they catch a bad village, and pass every good one, is only tested.
 10. **While the power is cut, not one liter is pumped in,** as time passes, for works or in a trial.
-    A cut ends a refill, restoring the power doesn't start one, and neither time nor any other change
-    to a village switches the power. A new or larger pipe lowers the tank by just what it takes.
-    Works are refused for want of water just when the power is cut and the tank holds less than that,
-    and then nothing changes. That an older file opens with power is only tested, and so is rule 11,
-    that a village whose power is never cut runs as it did before there were cuts.
+    A cut ends a refill, and restoring the power doesn't start one. Time, works and settings never
+    switch the power. During a cut, a new or larger pipe lowers the tank by just what it takes. It's
+    refused for want of water only if the tank holds less than that, and then nothing changes. That
+    an older file opens with power is only tested, and so is rule 11, that a village whose power is
+    never cut runs as it did before there were cuts.
+
+These are proved too:
+- A routine flush starts at 09:00 on every nth day, and leaves an open hydrant alone. A timed flush
+  shuts after its minutes, and a shut hydrant gives nothing.
+- With power, the pump starts in a minute that begins at or below the lower level, and gives 600
+  liters a minute up to the upper one.
+- A change to a street, the tank or a hydrant takes effect, unless it's refused as in 10, and leaves
+  the settings of all the others alone.
+- A flush stops being judged if its street has no homes, or no daily use. A dry tank doesn't stop it,
+  so days when no tap ran can count toward how long a flush lasted.
 
 ## What's checked as it runs
 A file is checked whenever it's opened, and before it's written. Its liters have to balance, its pipes
@@ -139,6 +145,6 @@ file has to open.
 
 Writing the file is tested on a simulated disk, which fails or loses power at each step in turn.
 
-Pipe sizes, the daily pattern of use, that a long run is just one minute after another, what a flush
-bought, the clock's pace, the screen and the keys are tested by examples and random input. A script
-runs 600 streets through the built program, and keeps, reopens and tries them, with power and without.
+Pipe sizes, the daily pattern of use, what a flush bought, the clock's pace, the screen and the keys
+are tested by examples and random input. A script runs 600 streets through the built program, and
+keeps, reopens and tries them, with power and without.
