@@ -3,6 +3,7 @@ import ./clock
 import ./sample
 import ./soundness
 import ./street { Plan }
+import ./village_file
 
 const up = "\x1b[A"
 const down = "\x1b[B"
@@ -597,4 +598,90 @@ test "going back undoes a cut, and starting over gives a village with power" {
   var desk = kept_sample()
   expect warnings(desk.press("p" + each("by", "nv", "nb"))) == []
   expect desk.app.village.tank.has_power
+}
+
+// Returns the line on the selected street's last flush, which is above the two lines of keys.
+fn Desk.flush_line(edit self) -> Text { @screen().lines()[21].trim_end() }
+
+fn Desk.run_to_week(edit self, number: Size) {
+  @app.village.run((number - 1) * clock.week - @app.village.now)
+}
+
+// The sample, with Quarry Rd flushed at Mon 00:00, at a later time in that week.
+fn flushed_sample(time: Str) -> Desk {
+  var desk = kept_sample()
+  desk.press("f")
+  desk.run_to(time)
+  desk
+}
+
+const quarry_flush = "Last flush: 10,000 L. Taps 16.0 d → 5.1 d"
+
+test "a flush gets no credit for a later change to its own pipe, or to one that feeds it" {
+  var desk = flushed_sample("Mon 01:00")
+  desk.press(each("---", "\t+", "-+", up + "-" + down))
+  expect desk.flush_line() == "{quarry_flush}, and then a pipe was changed."
+  desk.run_to_week(12)
+  expect desk.flush_line() == "{quarry_flush}, and then a pipe was changed."
+}
+
+test "a flush is still judged after works on another branch, and its verdict outlasts later ones" {
+  var desk = flushed_sample("Mon 01:00")
+  expect desk.press(left + "-").contains("Elm Close")
+  desk.press(right)
+  desk.run_to_week(5)
+  expect desk.flush_line() == "{quarry_flush}, but stale 3.0 d later."
+  desk.press("-p")
+  desk.run_to_week(6)
+  expect desk.flush_line() == "{quarry_flush}, but stale 3.0 d later."
+}
+
+test "a pipe that's changed before any tap has run leaves a flush unjudged" {
+  var desk = flushed_sample("Mon 00:10")
+  desk.press("-")
+  for time in ["Mon 00:10", "Mon 01:00"] {
+    desk.run_to(time)
+    expect desk.flush_line()
+      == "Last flush: 10,000 L. A pipe was changed before it could be judged."
+  }
+}
+
+test "a flush is still judged after works while it ran, and keys that change no pipe" {
+  var desk = one_street(Plan { diameter: :mm200, meters: 2000, flush_minutes: 1 })
+  desk.press("f+")
+  desk.app.village.resize_tank(2000)
+  desk.app.village.run(clock.hour)
+  expect desk.press("+p\t+").contains("That takes 3,534 L to fill.")
+  desk.press("\t+\t+\t+\t+pd" + left)
+  expect desk.flush_line() == "Last flush: 1,000 L. Taps - → 0.1 d, and not stale 0.1 d later."
+}
+
+test "a flush gets no credit once a cut has emptied the tank" {
+  var desk = kept_sample()
+  desk.press("pf")
+  expect desk.run_to("Wed 00:00").contains("{quarry_flush}, and not stale 2.0 d later.")
+  expect desk.run_to("Wed 17:01").contains("{quarry_flush}, and not stale 2.8 d later.")
+  desk.run_to("Wed 17:02")
+  expect desk.flush_line() == "{quarry_flush}, and then the tank ran dry."
+  desk.press("p-")
+  desk.run_to_week(6)
+  desk.app.village = village_file.decode(village_file.encode(desk.app.village))
+  expect desk.flush_line() == "{quarry_flush}, and then the tank ran dry."
+}
+
+test "a flush is still judged after a cut that the tank outlasts" {
+  var desk = kept_sample()
+  desk.press("pf")
+  desk.run_to("Tue 00:00")
+  desk.press("p")
+  desk.run_to_week(5)
+  expect desk.flush_line() == "{quarry_flush}, but stale 3.0 d later."
+}
+
+test "a flush whose last minute empties the tank is left unjudged" {
+  var desk = one_street(Plan { homes: 1, flush_minutes: 2 })
+  desk.app.village.resize_tank(2000)
+  desk.press("pf")
+  desk.app.village.run(2)
+  expect desk.flush_line() == "Last flush: 2,000 L. The tank ran dry before it could be judged."
 }
