@@ -26,6 +26,16 @@ pub spec fn is_tree(pipes: [Pipe]) -> Bool {
   }
 }
 
+// Pipe `pipe` is between the tank and the far end of pipe `end`, or is that pipe itself.
+pub spec fn leads_to(pipes: [Pipe], pipe: Size, end: Size) -> Bool {
+  decreases end
+
+  pipe == end
+    or (pipes.get(end)?.feeder is some(:end_of(feeder))
+      and feeder < end
+      and leads_to(pipes, pipe, feeder))
+}
+
 // All that's drawn beyond a junction, through the pipes from index `from` on that start there.
 pub spec fn drawn_through(pipes: [Pipe], draws: [Size], junction: Junction, from: Int) -> Int {
   decreases pipes.size - from

@@ -5,6 +5,7 @@ import ./app { App }
 import ./clock { Minute, day }
 import ./flush { Flush }
 import ./look
+import ./record { Record }
 import ./setting { StreetSetting, TankSetting }
 import ./tank { Tank, pump_liters_per_minute }
 
@@ -73,7 +74,7 @@ pub fn flush_line(app: App) {
     style: look.muted,
   )
   street = app.village.streets[at]
-  if street.record.last_flush is some(flush) { return ui.label(describe(flush, app.village.now)) }
+  if flush_text(street.record, app.village.now) is some(text) { return ui.label(text) }
 
   liters = app.village.hydrant_flow(at) * street.plan.flush_minutes
   ui.label(
@@ -81,6 +82,9 @@ pub fn flush_line(app: App) {
     style: look.muted,
   )
 }
+
+// Returns none if the street has never been flushed.
+pub fn flush_text(record: Record, now: Minute) -> Text? { describe(try record.last_flush, now) }
 
 fn describe(flush: Flush, now: Minute) -> Text {
   liters = look.liters(flush.liters)

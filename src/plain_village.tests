@@ -16,6 +16,21 @@ pub data Outflow {
   stale: Int = 0,
 }
 
+// A hydrant was open from one minute up to another.
+pub data Spell {
+  opened_at: Int,
+  age_before: Int?,
+  shut_at: Int? = none,
+  // The first thing since it was shut that would spoil a verdict, and the minute that came next.
+  upset: (Upset, Int)? = none,
+}
+
+pub table Upset | ending: Str          | if_untested: Str {
+  no_use        | "out of use"         | "No tap was in use to show what it bought."
+  works         | "a pipe was changed" | "A pipe was changed before it could be judged."
+  dry_tank      | "the tank ran dry"   | "The tank ran dry before it could be judged."
+}
+
 pub data PlainStreet {
   from: Place,
   to: Place,
@@ -25,6 +40,7 @@ pub data PlainStreet {
   hydrant: Hydrant = :shut,
   tap_age: Int? = none,
   log: List<Outflow> = [],
+  spells: List<Spell> = [],
 }
 
 pub data PlainVillage {
@@ -88,8 +104,9 @@ pub fn PlainVillage.lay(edit self, from: Place, to: Place, plan: Plan) {
 pub fn PlainVillage.set_plan(edit self, at: Int, plan: Plan) {
   liters = volume(plan, plan.meters)
   if @is_cut_off and liters > @streets[at].pipe.size + @tank.size { return }
-  @streets[at].plan = plan
-  if plan.homes == 0 or plan.daily_liters_per_home == 0 { @streets[at].tap_age = none }
+  before = replace(edit @streets[at].plan, plan)
+  if plan.diameter != before.diameter or plan.meters != before.meters { @upset_from(at) }
+  @streets[at].notice_no_use(@now)
   while @streets[at].pipe.size < liters {
     if not @is_cut_off { @pump_liter() }
     entering = @pull_liter(@streets[at].from)
@@ -97,6 +114,36 @@ pub fn PlainVillage.set_plan(edit self, at: Int, plan: Plan) {
   }
 
   @drained += drain(edit @streets[at].pipe, liters)
+}
+
+fn PlainVillage.upset_from(edit self, at: Int) {
+  @streets[at].upset(:works, @now)
+  for next in 0..@streets.size {
+    if @streets[next].from == @streets[at].to { @upset_from(next) }
+  }
+}
+
+fn PlainStreet.upset(edit self, why: Upset, now: Int) {
+  for edit spell in @spells {
+    if spell.shut_at is not none and spell.upset is none { spell.upset = (why, now) }
+  }
+}
+
+fn PlainStreet.notice_no_use(edit self, now: Int) {
+  if @plan.homes > 0 and @plan.daily_liters_per_home > 0 { return }
+  @tap_age = none
+  @upset(:no_use, now)
+}
+
+pub fn PlainStreet.turn_hydrant(edit self, hydrant: Hydrant, now: Int) {
+  match (replace(edit @hydrant, hydrant), hydrant) {
+    (:shut, :shut) => {}
+    (:shut, _) => @spells.push(Spell { opened_at: now, age_before: @tap_age })
+    (_, :shut) => @spells[@spells.size - 1].shut_at = now
+    else => {}
+  }
+
+  @notice_no_use(now)
 }
 
 pub fn PlainVillage.dig_up(edit self, at: Int) {
@@ -126,7 +173,9 @@ pub fn PlainVillage.step(edit self) {
   (today, time) = (@now / 1440, @now % 1440)
   for edit street in @streets {
     is_due = street.plan.flush_every is some(days) and today % days == 0 and time == 9 * 60
-    if is_due and street.hydrant is :shut { street.hydrant = :flushing(street.plan.flush_minutes) }
+    if is_due and street.hydrant is :shut {
+      street.turn_hydrant(:flushing(street.plan.flush_minutes), @now)
+    }
   }
 
   if not @is_cut_off { @run_pump() }
@@ -145,8 +194,10 @@ pub fn PlainVillage.step(edit self) {
   @serve_beyond(tank_place, taps, hydrants)
   for edit street in @streets {
     if street.hydrant is :flushing(left) {
-      street.hydrant = if left == 1 { :shut } else { :flushing(left - 1) }
+      street.turn_hydrant(if left == 1 { :shut } else { :flushing(left - 1) }, @now + 1)
     }
+
+    if @is_cut_off and @tank.size == 0 { street.upset(:dry_tank, @now + 1) }
   }
 
   @now += 1
@@ -236,6 +287,38 @@ pub fn PlainVillage.report(self, names: [Text]) -> List<Text> {
   lines.push("+ in the pipes {in_liters(@streets.sum(street => street.pipe.size))}")
   if @unmet > 0 { lines.push("Homes went short by {in_liters(@unmet)}") }
   lines
+}
+
+// Works out the line on its last flush from the log, or returns none if it has never had one.
+pub fn PlainStreet.flush_line(self, now: Int) -> Text? {
+  spell = try @spells.last()
+  liters = in_liters(@given_in(spell))
+  shut_at = spell.shut_at else return "Flushing: {liters} thrown away so far."
+  taps = @between(shut_at, spell.upset.map(upset => upset.1)).filter(outflow => outflow.drunk > 0)
+  first = taps.first() else {
+    why = if spell.upset is some((upset, _)) { upset.if_untested } else { "No tap has run since." }
+    return "Last flush: {liters}. {why}"
+  }
+
+  ending = if first.stale > 0 {
+    "which is stale"
+  } else if taps.first_where(outflow => outflow.stale > 0) is some(stale) {
+    "but stale {in_days(stale.minute - shut_at)} later"
+  } else if spell.upset is some((upset, _)) {
+    "and then {upset.ending}"
+  } else {
+    "and not stale {in_days(now - shut_at)} later"
+  }
+
+  "Last flush: {liters}. Taps {in_days(spell.age_before)} → {in_days(first.oldest_age)}, {ending}."
+}
+
+fn PlainStreet.given_in(self, spell: Spell) -> Int {
+  flushed(@between(spell.opened_at, spell.shut_at))
+}
+
+fn PlainStreet.between(self, start: Int, end: Int?) -> List<Outflow> {
+  @log.filter(outflow => start <= outflow.minute < (end else Int.max_value()))
 }
 
 // A tenth of a day is 144 minutes, and any part of one counts as a whole.

@@ -31,6 +31,9 @@ pub spec fn Record.is_blank(self) -> Bool {
   @tap_age is none and @oldest_age is none and @flushed_liters == 0
 }
 
+// Time is counting toward its last flush.
+pub spec fn Record.is_judging(self) -> Bool { @last_flush is some(flush) and flush.awaits_taps() }
+
 pub fn Record.new() -> Record {
   claim result.is_blank()
 

@@ -3,6 +3,7 @@ import ./clock { day, hour }
 import ./grid { Direction }
 import ./history { History }
 import ./mains { Junction }
+import ./panel
 import ./plain_village { Outflow, PlainVillage, flushed, oldest_age, tank_place }
 import ./report
 import ./street { Diameter, Hydrant, Plan }
@@ -41,7 +42,7 @@ fn Pair.dig_up(edit self, at: Size) {
 
 fn Pair.set_hydrant(edit self, at: Size, hydrant: Hydrant) {
   @real.set_hydrant(at, hydrant)
-  @plain.streets[at].hydrant = hydrant
+  @plain.streets[at].turn_hydrant(hydrant, @plain.now)
   @compare()
 }
 
@@ -108,6 +109,7 @@ fn Pair.compare(self) {
     expect street.record.oldest_age == oldest_age(plain.log)
     expect street.record.flushed_liters == flushed(plain.log)
     @compare_past_week(street.record.history, plain.log)
+    expect panel.flush_text(street.record, @real.now) == plain.flush_line(@plain.now)
   }
 
   printed = report.of(@real).text().lines().map(line => line.words().list().join(" "))
@@ -400,5 +402,17 @@ test "they agree whatever is done, to a new village or a stale one" (
 ) {
   var pair = if is_stale { gone_stale() } else { forked() }
   for change in changes.first_items(30) { pair.make(change) }
+  pair.run(hour)
+}
+
+// Random changes seldom follow a flush closely, so here every street starts with one.
+test "they agree on what flushes bought, whatever is done next" (
+  changes: List<Change>,
+  minutes: u8,
+) {
+  var pair = forked()
+  for at in 0..5 { pair.set_hydrant(at, :flushing(1)) }
+  pair.run(minutes)
+  for change in changes.first_items(12) { pair.make(change) }
   pair.run(hour)
 }

@@ -190,6 +190,11 @@ pub fn Village.step(edit self) -> ignorable List<Tally> {
   // No water is thrown away while a home goes short.
   claim @ledger.unmet == old @ledger.unmet or @ledger.flushed == old @ledger.flushed
 
+  // No flush is credited with time after a cut has emptied the tank.
+  claim if not @tank.has_power and @tank.water.liters == 0 {
+    every street in @streets { not street.record.is_judging() }
+  }
+
   (now, taps) = (@now, @taps_want())
   start_routine_flushes(edit @streets, now)
   wanted = Draws {
@@ -405,6 +410,14 @@ pub fn Village.set_plan(edit self, at: Size, plan: Plan) {
   claim @streets.size == old @streets.size and if succeeds { @streets[at].plan == plan }
   claim every other, street in old @streets { other == at or @streets[other].plan == street.plan }
   claim if succeeds { is_fitted(old self, old @mains.pipes, self, at) }
+
+  // No flush is credited with time after a change to any pipe that leads to its taps.
+  claim every end, street in @streets {
+    if street.record.is_judging() and mains.leads_to(old @mains.pipes, at, end) {
+      @streets[at].plan.diameter == old @streets[at].plan.diameter
+        and @streets[at].plan.meters == old @streets[at].plan.meters
+    }
+  }
 
   extra = plan.liters_held() - @mains.pipes[at].water.liters
   @check_supply(extra)
