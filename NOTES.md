@@ -1,11 +1,7 @@
 # Notes
 
 ## Open questions
-1. With the power cut, what should become of works that need more water than the tank holds? The
-   ticket lets her lay, widen and lengthen pipes, but such a pipe can't be filled without breaking
-   rule 3, 6 or 10. So for now those works are refused, and nothing changes.
-2. Should a flush still be judged while the tank is dry? For now it is, by the rules below, so days
-   when no tap ran count toward "not stale 9.0 d later", as they do toward how long it lasted.
+None.
 
 ## Rules that must always hold
 1. Every whole liter is accounted for: all that was pumped in is in the tank or a pipe, or was used
@@ -24,6 +20,7 @@
 9. No file opens a village that breaks one of these rules.
 10. While the power is cut, not one liter is pumped in.
 11. A village whose power is never cut runs exactly as it would if there were no power cuts.
+12. No flush is credited with time after its pipes were changed, or after a cut emptied the tank.
 
 ## Other rules
 - The tank doesn't mix. It's first in, first out like a pipe, so every liter keeps its true age.
@@ -48,7 +45,10 @@
 - A routine flush starts at 09:00 on every nth day, counted from the model's first, unless the
   hydrant is open already.
 - A flush is judged by the first water at the street's taps after it, and by how long they stay
-  fresh. That ends for good if the street has no homes, or no daily use, once the hydrant is shut.
+  fresh. Once the hydrant is shut, that ends for good at the first of these: the street has no homes
+  or no daily use; the size or length changes of a pipe between the tank and its taps; or a minute
+  ends with the power cut and the tank empty. That minute's taps still count, and a verdict that's
+  already reached stays.
 - The clock crawls while a hydrant that was just opened by hand is running, until the speed is
   changed. It stops while a dialog is open.
 - A new or larger pipe fills from the pipe that feeds it, and the pump makes that up at once if it

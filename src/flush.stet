@@ -1,6 +1,9 @@
 // What one flush cost, and what it did for the taps.
 import ./clock { Minute }
 
+// After one of these, the taps no longer show what the flush did.
+pub type Interruption = pipe_changed | tank_ran_dry
+
 // Ages and lengths of time are in minutes.
 pub type Outcome =
   | running
@@ -14,6 +17,8 @@ pub type Outcome =
   | wore_off(age: Size, lasted: Size)
   // It had this age, if there was any, and then nobody drew water, so the rest can't be told.
   | out_of_use(Size?)
+  // It had this age, if there was any, and the rest can't be told for this reason.
+  | interrupted(Size?, Interruption)
 
 pub data Flush { age_before: Size?, liters: Size = 0, outcome: Outcome = :running }
 
@@ -28,7 +33,7 @@ pub fn Flush.note_taps(edit self, age: Size, is_stale: Bool, now: Minute) {
       :holding(age, shut_at)
     }
     :holding(first_age, shut_at) => if is_stale { @outcome = :wore_off(first_age, now - shut_at) }
-    :running | :still_stale(_) | :wore_off(_, _) | :out_of_use(_) => {}
+    :running | :still_stale(_) | :wore_off(_, _) | :out_of_use(_) | :interrupted(_, _) => {}
   }
 }
 
@@ -36,6 +41,19 @@ pub fn Flush.note_taps_unused(edit self) {
   match @outcome {
     :untested(_) => @outcome = :out_of_use(none)
     :holding(age, _) => @outcome = :out_of_use(age)
-    :running | :still_stale(_) | :wore_off(_, _) | :out_of_use(_) => {}
+    :running | :still_stale(_) | :wore_off(_, _) | :out_of_use(_) | :interrupted(_, _) => {}
+  }
+}
+
+pub fn Flush.interrupt(edit self, reason: Interruption) {
+  claim not @awaits_taps()
+
+  // A flush that's running, or has its verdict, is left alone.
+  claim (old self).awaits_taps() or self == old self
+
+  match @outcome {
+    :untested(_) => @outcome = :interrupted(none, reason)
+    :holding(age, _) => @outcome = :interrupted(age, reason)
+    :running | :still_stale(_) | :wore_off(_, _) | :out_of_use(_) | :interrupted(_, _) => {}
   }
 }

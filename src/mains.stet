@@ -342,3 +342,16 @@ pub fn Mains.route_to(self, junction: Junction) -> List<Size> {
 
   route
 }
+
+// Returns whether each pipe is this one, or gets its water through it.
+pub fn Mains.fed_through(self, at: Size) -> List<Bool> {
+  claim result.size == @pipes.size
+  claim every end, is_fed in result { is_fed == leads_to(@pipes, at, end) }
+
+  var is_fed = List<Bool>()
+  for end, pipe in @pipes {
+    is_fed.push(end == at or (pipe.feeder is :end_of(feeder) and is_fed[feeder]))
+  }
+
+  is_fed
+}

@@ -98,6 +98,14 @@ fn describe(flush: Flush, now: Minute) -> Text {
     :wore_off(age, lasted) => "{change} {look.days(age)}, but stale {look.days(lasted)} later."
     :out_of_use(some(age)) => "{change} {look.days(age)}, and then out of use."
     :out_of_use(none) => "Last flush: {liters}. No tap was in use to show what it bought."
+    :interrupted(some(age), :pipe_changed) =>
+      "{change} {look.days(age)}, and then a pipe was changed."
+    :interrupted(some(age), :tank_ran_dry) =>
+      "{change} {look.days(age)}, and then the tank ran dry."
+    :interrupted(none, :pipe_changed) =>
+      "Last flush: {liters}. A pipe was changed before it could be judged."
+    :interrupted(none, :tank_ran_dry) =>
+      "Last flush: {liters}. The tank ran dry before it could be judged."
   }
 }
 

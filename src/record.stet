@@ -1,7 +1,7 @@
 // What has come out at the end of one street. Only water from its taps can flag it.
 import json { Json }
 import ./clock { Minute, day }
-import ./flush { Flush }
+import ./flush { Flush, Interruption }
 import ./history { History }
 import ./water { Water }
 
@@ -104,6 +104,12 @@ pub fn Record.note_taps_unused(edit self) {
 
   @tap_age = none
   if edit @last_flush is some(flush) { flush.note_taps_unused() }
+}
+
+pub fn Record.interrupt_judging(edit self, reason: Interruption) {
+  claim not @is_judging()
+
+  if edit @last_flush is some(flush) { flush.interrupt(reason) }
 }
 
 pub fn Record.end_period(edit self) { @history.end_period() }

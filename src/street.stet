@@ -2,6 +2,7 @@
 import json { Json }
 import ./clock { Minute, day, hour }
 import ./demand
+import ./flush { Interruption }
 import ./grid { Place }
 import ./record { Record, has_noted }
 import ./tally { Tally }
@@ -78,7 +79,7 @@ pub type Street {
   // No water reaches the taps of a street that uses none, so it's never flagged.
   claim if @plan.uses_no_water() { @record.tap_age is none and not @record.is_flagged() }
   // Nor is a flush judged by a time when no tap could have shown what it did.
-  claim if @plan.uses_no_water() and @record.last_flush is some(flush) { not flush.awaits_taps() }
+  claim if @plan.uses_no_water() { not @record.is_judging() }
   // Only water that arrives changes the street's figures, or the flag of one that's in use.
   claim every method except [receive] { keeps_record(old self, self) }
   claim every method except [set_plan] { @plan == old @plan }
@@ -200,6 +201,10 @@ pub fn Street.receive(edit self, take water: Water, tap_liters: Size, now: Minut
   }
 
   Tally.of_minute(taps, water.liters, now)
+}
+
+pub fn Street.interrupt_judging(edit self, reason: Interruption) {
+  @record.interrupt_judging(reason)
 }
 
 pub fn Street.end_period(edit self) { @record.end_period() }

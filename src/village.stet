@@ -2,6 +2,7 @@
 import json { Json }
 import ./clock { Minute }
 import ./demand { Draws }
+import ./flush { Interruption }
 import ./grid { Direction, Place }
 import ./history { History, period_minutes }
 import ./mains {
@@ -219,6 +220,9 @@ pub fn Village.step(edit self) -> ignorable List<Tally> {
   }
 
   tallies = deliver(edit @streets, outflows, given.taps, now)
+  if not @tank.has_power and @tank.water.liters == 0 {
+    interrupt_judging(edit @streets, List.filled(tallies.size, true), :tank_ran_dry)
+  }
 
   @ledger.used += given.taps.sum()
   @ledger.flushed += given.hydrants.sum()
@@ -282,6 +286,21 @@ fn deliver(
   tallies.reserve(streets.size)
   for at, water in take outflows { tallies.push(streets[at].receive(water, taps[at], now)) }
   tallies
+}
+
+fn interrupt_judging(edit streets: List<Street>, is_affected: [Bool], reason: Interruption) {
+  require streets.size == is_affected.size
+  claim streets.size == old streets.size
+  claim every at, before in old streets {
+    streets[at].plan == before.plan
+      and keeps_record(before, streets[at])
+      and streets[at].hydrant == before.hydrant
+      and streets[at].record.is_judging() == (before.record.is_judging() and not is_affected[at])
+  }
+
+  for at, edit street in streets {
+    if is_affected[at] { street.interrupt_judging(reason) }
+  }
 }
 
 fn end_periods(edit streets: List<Street>) {
@@ -421,6 +440,10 @@ pub fn Village.set_plan(edit self, at: Size, plan: Plan) {
 
   extra = plan.liters_held() - @mains.pipes[at].water.liters
   @check_supply(extra)
+  if plan.diameter != @streets[at].plan.diameter or plan.meters != @streets[at].plan.meters {
+    interrupt_judging(edit @streets, @mains.fed_through(at), :pipe_changed)
+  }
+
   @streets[at].set_plan(plan)
   if extra <= 0 {
     @ledger.drained += @mains.narrow(at, -extra).liters

@@ -131,6 +131,7 @@ test "a record that disagrees with its chart, its last flush or the clock is ref
     (`"holding":[1,1]`, `"holding":[1,782]`),
     (`"holding":[1,1]`, `"untested":782`),
     (`"holding":[1,1]`, `"still_stale":781`),
+    (`"holding":[1,1]`, `"interrupted":[781,"pipe_changed"]`),
     (`"hydrant":"shut"`, `"hydrant":"open"`),
   )
   expect decode(forged([change])) fails Flaw.unsound
