@@ -685,3 +685,36 @@ test "a flush whose last minute empties the tank is left unjudged" {
   desk.app.village.run(2)
   expect desk.flush_line() == "Last flush: 2,000 L. The tank ran dry before it could be judged."
 }
+
+test "opening and shutting a hydrant while paused leaves the last flush as it was" {
+  var desk = flushed_sample("Mon 01:00")
+  expect desk.press("o").contains("Flushing: 0 L thrown away so far.")
+  desk.press("o")
+  expect desk.flush_line() == "{quarry_flush}, and not stale 0.1 d later."
+  desk.run_to_week(5)
+  for keys in ["", "-", "oo"] {
+    desk.press(keys)
+    expect desk.flush_line() == "{quarry_flush}, but stale 3.0 d later."
+  }
+}
+
+test "an opening that gives no water doesn't hide works from the last flush" {
+  var desk = flushed_sample("Mon 01:00")
+  desk.press("o-o")
+  expect desk.flush_line() == "{quarry_flush}, and then a pipe was changed."
+}
+
+// The sample at Thu 00:00, when a cut has emptied its tank.
+fn dry_sample() -> Desk {
+  var desk = kept_sample()
+  desk.press("p")
+  desk.run_to("Thu 00:00")
+  desk
+}
+
+test "ten minutes of an open hydrant on a dry tank aren't a flush" {
+  var desk = dry_sample()
+  desk.press("f")
+  expect desk.run_to("Thu 00:10").contains("Hydrant, shut")
+  expect desk.flush_line().starts_with("Never flushed.")
+}
