@@ -291,7 +291,7 @@ pub fn PlainVillage.report(self, names: [Text]) -> List<Text> {
 
 // Works out the line on its last flush from the log, or returns none if it has never had one.
 pub fn PlainStreet.flush_line(self, now: Int) -> Text? {
-  spell = try @spells.last()
+  spell = try @spells.last_where(opening => opening.shut_at is none or @given_in(opening) > 0)
   liters = in_liters(@given_in(spell))
   shut_at = spell.shut_at else return "Flushing: {liters} thrown away so far."
   taps = @between(shut_at, spell.upset.map(upset => upset.1)).filter(outflow => outflow.drunk > 0)

@@ -24,8 +24,20 @@ pub type Record {
   claim every method except [note_taps] { @oldest_age == old @oldest_age }
   claim every method except [note_taps, note_taps_unused] { @tap_age == old @tap_age }
   claim every method except [note_hydrant] { @flushed_liters == old @flushed_liters }
+  // Nor can any replace the last flush, or undo its verdict.
+  claim every method {
+    @flushed_liters > old @flushed_liters or is_same_flush(old @last_flush, @last_flush)
+  }
 
 pub Record is Json
+
+spec fn is_same_flush(before: Flush?, after: Flush?) -> Bool {
+  earlier = before else return after is none
+  later = after else return false
+  later.liters == earlier.liters
+    and later.age_before == earlier.age_before
+    and (later.outcome == earlier.outcome or earlier.outcome is :running or earlier.awaits_taps())
+}
 
 pub spec fn Record.is_blank(self) -> Bool {
   @tap_age is none and @oldest_age is none and @flushed_liters == 0

@@ -260,6 +260,19 @@ test "they agree as a power cut runs the tank dry, through a routine flush, and 
   pair.run(day)
 }
 
+test "they agree that a flush is still judged while a later opening gives no water" {
+  var pair = forked()
+  pair.run(7 * hour)
+  pair.set_hydrant(0, :flushing(2))
+  pair.run(2)
+  flushed_before = pair.real.ledger.flushed
+  pair.set_plan(0, Plan { ..busy, homes: 10_000 })
+  pair.set_hydrant(0, :flushing(3))
+  pair.run(3)
+  expect pair.real.ledger.flushed == flushed_before
+  expect pair.real.streets[0].record.last_flush?.outcome is some(:holding(_, _))
+}
+
 test "they agree on works during a power cut, until the tank is too low for them" {
   var pair = forked()
   pair.run(2 * day)
