@@ -49,6 +49,8 @@ None.
   or no daily use; the size or length changes of a pipe between the tank and its taps; or a minute
   ends with the power cut and the tank empty. That minute's taps still count, and a verdict that's
   already reached stays.
+- An opening that gives no water, by hand or by routine, isn't a flush. The last flush goes on being
+  judged meanwhile, and its line is back once the hydrant is shut.
 - The clock crawls while a hydrant that was just opened by hand is running, until the speed is
   changed. It stops while a dialog is open.
 - A new or larger pipe fills from the pipe that feeds it, and the pump makes that up at once if it
@@ -85,6 +87,9 @@ None.
   a checksum, so any edit by hand is refused too, even one that leaves a sound village.
 - A village isn't sound if it's too large to count: with a street's setting over 100 million, a tank,
   a day's use or a clock over a million million, or a total over 2^55 liters. `k` won't write one.
+- An older file doesn't say when a pipe was changed or the tank ran dry, so its verdicts stand as
+  they were kept, and rule 12 applies from there. If an opening of 0 L had replaced a street's last
+  flush, the line is "No verdict was kept on its last flush."
 - If a disk fails just after the file has been replaced, the old one is put back. Only if that fails
   too is the new one left, whole.
 

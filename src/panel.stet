@@ -84,7 +84,17 @@ pub fn flush_line(app: App) {
 }
 
 // Returns none if the street has never been flushed.
-pub fn flush_text(record: Record, now: Minute) -> Text? { describe(try record.last_flush, now) }
+pub fn flush_text(record: Record, now: Minute) -> Text? {
+  if record.opening is some(opening) {
+    return describe(Flush { age_before: opening.age_before }, now)
+  }
+
+  flush = try record.last_flush
+  if flush.liters > 0 or flush.outcome is :running { return describe(flush, now) }
+
+  // In an older file, an opening that gave no water may have taken the last flush's place.
+  if record.flushed_liters > 0 { "No verdict was kept on its last flush." } else { none }
+}
 
 fn describe(flush: Flush, now: Minute) -> Text {
   liters = look.liters(flush.liters)

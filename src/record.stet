@@ -8,6 +8,9 @@ import ./water { Water }
 // Water that's older than this is stale. Ages are in minutes.
 pub const stale_age = 7 * day
 
+// A hydrant is open, and hasn't given any water yet. The taps had this age when it was opened.
+pub data Opening { age_before: Size? }
+
 pub type Record {
   // The age of the oldest liter in the latest minute when the taps ran.
   pub readonly tap_age: Size? = none,
@@ -16,6 +19,8 @@ pub type Record {
   pub readonly flushed_liters: Size = 0,
   // What the hydrant gave in the latest minute, or none if it has only just been opened.
   pub readonly hydrant_liters: Size? = none,
+  // Until this becomes a flush, the last one goes on being judged.
+  pub readonly opening: Opening? = none,
   pub readonly last_flush: Flush? = none,
   pub readonly history: History = History.new(),
 }
@@ -96,17 +101,23 @@ pub fn Record.note_hydrant(edit self, water: Water) {
 
   @flushed_liters += water.liters
   @hydrant_liters = water.liters
+  if water.liters == 0 { return }
+
   @history.note_flushed(water.liters)
+  if @opening.take() is some(opening) { @last_flush = Flush { age_before: opening.age_before } }
   if edit @last_flush is some(flush) { flush.liters += water.liters }
 }
 
 pub fn Record.note_hydrant_opened(edit self) {
   @hydrant_liters = none
-  @last_flush = Flush { age_before: @tap_age }
+  @opening = Opening { age_before: @tap_age }
 }
 
 pub fn Record.note_hydrant_shut(edit self, now: Minute) {
-  if edit @last_flush is some(flush) { flush.outcome = :untested(now) }
+  @opening = none
+  if edit @last_flush is some(flush) and flush.outcome is :running {
+    flush.outcome = :untested(now)
+  }
 }
 
 // Once nobody draws from a street, no water reaches its taps, so there's nothing to flag, and

@@ -96,7 +96,9 @@ fn has_true_record(street: Street, now: Minute) -> Bool {
     and is_history_within(record.history, oldest, now)
     and periods(record.history).sum(period => i128(period.flushed_liters)) <= record.flushed_liters
     and (record.hydrant_liters else 0) <= record.flushed_liters
-    and is_flushing == (street.hydrant is not :shut)
+    and is_flushing == (street.hydrant is not :shut and record.opening is none)
+    and (record.opening is none or street.hydrant is not :shut)
+    and (record.opening?.age_before else -1) <= oldest
     and if record.last_flush is some(last) {
       last.liters <= record.flushed_liters and is_flush_within(last, oldest, now)
     } else {

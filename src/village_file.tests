@@ -1,5 +1,6 @@
 import system { FakeDisk }
 import ./clock { hour, week }
+import ./panel
 import ./sample
 import ./street { Plan }
 import ./tank { Levels }
@@ -37,6 +38,28 @@ test "a village that's read back in the middle of a flush runs on as the kept on
   kept.run(week)
   reopened.run(week)
   expect reopened == kept
+}
+
+test "a village that's kept with a hydrant just opened still has its last flush" {
+  var kept = small()
+  kept.set_hydrant(0, :open)
+  var reopened = decode(encode(kept))
+  reopened.set_hydrant(0, :shut)
+  expect reopened.streets[0].record.last_flush == small().streets[0].record.last_flush
+}
+
+test "an older file's flush of 0 liters isn't shown as a flush, and can be kept again" {
+  var village = small()
+  _ = village.lay(:tank, :left, Plan {})
+  line = json.encode(village)
+    .replace(`779,"liters":44`, `779,"liters":0`)
+    .replace(`"record":{"flushed_liters":0`, `"record":{"last_flush":{"outcome":{"untested":781}}`)
+  var reopened = decode(with_checksum(line))
+  reopened.set_hydrant(1, :shut)
+  expect reopened.streets[1..].all(street => street.record.last_flush?.liters == 0)
+  expect reopened.streets[1..].map(street => panel.flush_text(street.record, reopened.now))
+    == ["No verdict was kept on its last flush.", none]
+  expect decode(encode(reopened)) == reopened
 }
 
 test "a file that's cut short anywhere, or has any one byte changed, is refused" {
@@ -133,6 +156,9 @@ test "a record that disagrees with its chart, its last flush or the clock is ref
     (`"holding":[1,1]`, `"still_stale":781`),
     (`"holding":[1,1]`, `"interrupted":[781,"pipe_changed"]`),
     (`"hydrant":"shut"`, `"hydrant":"open"`),
+    (`"hydrant_liters":0`, `"opening":{}`),
+    (`"hydrant_liters":44`, `"opening":{}`),
+    (`"shut","record":{`, `"open","record":{"opening":{"age_before":781},`),
   )
   expect decode(forged([change])) fails Flaw.unsound
 }
