@@ -18,10 +18,11 @@ fn Desk.new(take app: App) -> Desk {
   desk
 }
 
-fn Desk.screen(edit self) -> Text {
-  frame = @session.render((edit provider) => with ui.View = edit provider { show(edit @app) })
-  frame.text()
+fn Desk.frame(edit self) -> tui.Frame {
+  @session.render((edit provider) => with ui.View = edit provider { show(edit @app) })
 }
+
+fn Desk.screen(edit self) -> Text { @frame().text() }
 
 // Returns the screen after these keys.
 fn Desk.press(edit self, keys: Str) -> ignorable Text {
@@ -717,4 +718,62 @@ test "ten minutes of an open hydrant on a dry tank aren't a flush" {
   desk.press("f")
   expect desk.run_to("Thu 00:10").contains("Hydrant, shut")
   expect desk.flush_line().starts_with("Never flushed.")
+}
+
+// Returns the ages on the map, row by row, and any pieces of one. Nothing else is written in the
+// water's colors but the legend.
+fn Desk.ages_on_map(edit self) -> List<Text> {
+  runs = @frame().runs().flat_map(row => row.filter(run => {
+    style = Style { ..run.style, dim: false }  // A dialog dims what's behind it.
+    look.Band.all.any(band => band.style() == style) and not run.text.contains("■")
+  }))
+
+  var written = ""
+  for run in runs {
+    for char in run.text.chars {
+      written.push_char(if char.utf8_size() == 1 { char } else { '|' })
+    }
+
+    written.push('|')
+  }
+
+  written.split('|').filter(piece => not piece.is_blank()).map(piece => "{piece}")
+}
+
+test "the map's left edge doesn't make 16.0 d read as 6.0 d" {
+  var desk = kept_sample()
+  desk.press("ddddd" + left.repeat(3))
+  expect desk.ages_on_map() == ["6.1 d"]
+}
+
+test "the map's right edge doesn't make 16.0 d read as 1" {
+  var desk = kept_sample()
+  desk.press(to_the_tank + "aa" + right.repeat(3))
+  expect desk.ages_on_map().last_items(3) == ["6.1 d", "4.1 d", "9.1 d"]
+}
+
+test "the tank doesn't make 1050.1 d read as 050.1 d" {
+  set_time_limit(120s)
+  var desk = kept_sample()
+  desk.press("p")
+  desk.run_to_week(154)
+  desk.press("p")
+  desk.app.village.run(3)
+  ages = desk.app.village.streets.map(street => look.days_if_any(street.record.tap_age))
+  expect ages[0] == "1050.1 d" and desk.ages_on_map().all(shown => ages.has(shown))
+  expect desk.ages_on_map().has(ages[1]) and ages[1].size == 8
+}
+
+test "a dialog doesn't cover the end of an age" {
+  var desk = kept_sample()
+  desk.press("ddddd" + left.repeat(5))
+  ages = desk.app.village.streets.map(street => look.days_if_any(street.record.tap_age))
+  desk.press("b")
+  expect desk.ages_on_map().filter(shown => not ages.has(shown)) == []
+}
+
+test "a dialog doesn't make the panel's 16.0 d read as 6.0 d" {
+  var desk = kept_sample()
+  screen = desk.press(each("b", "n", "t"))
+  expect screen.count("6.0 d") == screen.count("16.0 d")
 }
