@@ -1,8 +1,10 @@
 // A Session runs the view with no terminal.
+import json
 import ./clock
 import ./sample
 import ./soundness
 import ./street { Plan }
+import ./village { Village }
 import ./village_file
 
 const up = "\x1b[A"
@@ -776,4 +778,35 @@ test "a dialog doesn't make the panel's 16.0 d read as 6.0 d" {
   var desk = kept_sample()
   screen = desk.press(each("b", "n", "t"))
   expect screen.count("6.0 d") == screen.count("16.0 d")
+}
+
+// Every street has the same age, so that a piece of one can't pass for another's.
+test "every age on the map is whole, whatever the village, the screen's size or the dialog" (
+  moves: List<(Direction, Bool)>,
+  digits: u8,
+  columns: u8,
+  rows: u8,
+) {
+  age = Int(10).pow(digits % 9) * clock.day
+  blank = json.encode(sample.blank()).replace(`"now":0`, "\"now\":{age}")
+  var desk = Desk.new(App.new(json.decode_saved<Village>(blank)))
+  desk.press(" dds")
+  for (direction, lays) in moves.first_items(30) {
+    if lays { desk.app.lay(direction) } else { desk.app.move_cursor(direction) }
+  }
+
+  for at in 0..desk.app.village.streets.size { desk.app.village.set_plan(at, Plan { homes: 100 }) }
+  desk.app.village.step()
+  expect desk.app.village.streets.all(street => street.record.tap_age == age)
+
+  for size in [(80, 24), (Int(columns), Int(rows % 64))] {
+    desk.session.resize(size)
+    has_room = size.0 >= 80 and size.1 >= 24 and age < 1000 * clock.day
+    if has_room and desk.app.cursor is not :tank { expect not desk.ages_on_map().is_empty() }
+    for dialog in ["", "b", "n", "?", "t"] {
+      desk.press(dialog)
+      expect desk.ages_on_map().filter(shown => shown != look.days(age)) == []
+      desk.press(escape)
+    }
+  }
 }
