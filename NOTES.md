@@ -21,6 +21,7 @@ None.
 10. While the power is cut, not one liter is pumped in.
 11. A village whose power is never cut runs exactly as it would if there were no power cuts.
 12. No flush is credited with time after its pipes were changed, or after a cut emptied the tank.
+13. Every age on the map is whole, with its "d", at any screen size.
 
 ## Other rules
 - The tank doesn't mix. It's first in, first out like a pipe, so every liter keeps its true age.
@@ -32,6 +33,8 @@ None.
   each time the tank empties.
 - Age counts from the minute that the pump delivered a liter. Ages are shown rounded up to a tenth
   of a day.
+- The map leaves out an age that would reach its edge, the tank or the next junction's column.
+  Dialogs are as wide as the screen, so that they never cover just part of one.
 - A flag follows the oldest liter in the latest minute when the street's taps ran. It goes at once if
   the street's homes or their use are set to 0.
 - A street's homes draw exactly their daily use in any 24 hours, with peaks at breakfast and supper.

@@ -1,6 +1,6 @@
 // Draws the village from above, with each stretch of pipe in the color of the water inside it.
 import extra/tui { Frame, Style }
-import ./grid { Direction }
+import ./grid { Direction, Place }
 import ./look
 import ./mains { Junction }
 import ./street { Diameter, Street }
@@ -124,8 +124,17 @@ fn draw_end(edit frame: Frame, street: Street, is_selected: Bool, column: Int, r
   if street.hydrant is not :shut {
     put_label(edit frame, column, row + 1, "≈OPEN≈", look.strong)
   } else if street.record.tap_age is some(age) {
-    put_label(edit frame, column, row + 1, look.days(age), style)
+    // A part of an age would read as another.
+    text = look.days(age)
+    if text.size <= min(column, room_left_of(street.place)) and column <= frame.columns {
+      put_label(edit frame, column, row + 1, text, style)
+    }
   }
+}
+
+// Returns the columns that are clear of the tank, and of any pipe or label at the next junction.
+fn room_left_of(place: Place) -> Int {
+  columns_apart - 1 - if place == Place { east: 1, south: 0 } { tank_columns } else { 0 }
 }
 
 fn name_style(is_selected: Bool) -> Style {

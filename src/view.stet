@@ -14,6 +14,9 @@ import ./trial { trial_minutes }
 
 const notice_style = Style { color: :yellow, bold: true }
 
+// A dialog covers whole rows, since its side could cut an age behind it from 16.0 d to 6.0 d.
+const dialog_width: ui.Length = :fill
+
 // This runs again after every key or timer, so change the state only inside a handler, such as
 // `if ui.is_pressed(…)` or `if ui.every(…)`.
 pub fn show(edit app: App) {
@@ -165,7 +168,7 @@ fn common_keys(edit app: App) {
 }
 
 fn start_over_dialog(edit app: App) {
-  ui.dialog("start over", "Start over?", width: :fixed(56), gap: 1, () => {
+  ui.dialog("start over", "Start over?", width: dialog_width, gap: 1, () => {
     ui.text("This village, its report and any trials will be lost. The kept village stays.")
     key_line([("b", "blank sheet"), ("v", "sample village"), ("esc", "keep this one")])
     if ui.is_pressed(:char('b')) { app.start_over(sample.blank()) }
@@ -175,7 +178,7 @@ fn start_over_dialog(edit app: App) {
 }
 
 fn go_back_dialog(edit app: App) {
-  ui.dialog("go back", "Go back?", width: :fixed(56), gap: 1, () => {
+  ui.dialog("go back", "Go back?", width: dialog_width, gap: 1, () => {
     ui.text(
       "The kept village is at {look.date(app.kept.now)}.\nThis one and its report will be lost."
     )
@@ -187,7 +190,7 @@ fn go_back_dialog(edit app: App) {
 
 fn trial_dialog(edit app: App) {
   minutes_run = app.running_trial?.minutes_run else return
-  ui.dialog("trial", "A trial is running", width: :fixed(56), gap: 1, () => {
+  ui.dialog("trial", "A trial is running", width: dialog_width, gap: 1, () => {
     ui.text("A copy of the village is running for eight weeks.")
     ui.progress_bar(minutes_run, trial_minutes)
     key_line([("esc", "abandon it"), ("q", "quit")])
@@ -219,7 +222,7 @@ const help = """
   """
 
 fn help_dialog(edit app: App) {
-  ui.dialog("help", "Reading the map", width: :fixed(78), gap: 1, () => {
+  ui.dialog("help", "Reading the map", width: dialog_width, gap: 1, () => {
     ui.text(help)
     key_line([("esc", "back")])
     if ui.is_pressed(:escape) or ui.is_pressed(:char('?')) or ui.is_pressed(:char('q')) {
