@@ -143,3 +143,43 @@ test "a file that was kept before there were power cuts opens with power" with s
     quit(program)
   })
 }
+
+const changed = "Kept for now, but the file has changed. Move it aside, and press k again."
+
+test "k leaves alone notes that were saved under the file's name" with scenarios {
+  scenarios.run(main.main, autostart: false, () => {
+    program = start_on_sample("ours")
+    write_file("ours", "my notes")
+    press(program, "dk", changed)
+    press(program, "d", "Forge Ln")
+    press(program, "by", "Ash Grove")
+    press(program, "k", changed)
+    expect read_file("ours") == "my notes"
+
+    scenarios.main_host().edit_disk(disk => { _ = disk.files.swap_remove("ours") })
+    press(program, "k", "Kept, and written to ours")
+    press(program, "d", "Forge Ln")
+    press(program, "k", "Kept, and written to ours")
+    expect read_file("ours") is some(text) and text.contains("Forge Ln")
+    quit(program)
+  })
+}
+
+test "k leaves alone the streets that a second terminal kept, even after starting over"
+    with scenarios {
+  scenarios.run(main.main, autostart: false, () => {
+    first = start_on_sample("ours")
+    press(first, "k", "Kept, and written to ours")
+    second = start_command("ours", has_terminal: true)
+    press(second, "", "PAUSED")
+    press(second, "dk", "Kept, and written to ours")
+    written = read_file("ours")
+
+    press(first, "k", changed)
+    press(first, "nb", "Week 1")
+    press(first, "k", changed)
+    expect read_file("ours") == written
+    quit(first)
+    quit(second)
+  })
+}
