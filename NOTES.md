@@ -86,6 +86,9 @@ None.
 - A file's village opens paused. If there's no such file, the sample opens running, as with no name.
 - Only `k` writes the file. If that fails, the file stays as it was, and the village is still kept
   until she quits.
+- `k` writes only if there's no such file, or it holds exactly the bytes that this run last read or
+  wrote there. Anything else under that name, even a folder, is left alone, with a notice that the
+  file has changed. Starting over or going back makes no difference to that.
 - A file that can't be read, or isn't a whole and sound village, is refused with exit status 1. It has
   a checksum, so any edit by hand is refused too, even one that leaves a sound village.
 - A village isn't sound if it's too large to count: with a street's setting over 100 million, a tank,

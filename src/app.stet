@@ -9,7 +9,7 @@ import ./setting { StreetSetting, TankSetting, Turn }
 import ./street { Hydrant, Plan }
 import ./trial { Figures, Trial }
 import ./village { TankTooLow, Village }
-import ./village_file { Flaw }
+import ./village_file { Changed, Flaw, VillageFile }
 
 // At each beat, the model runs for `minutes`.
 pub table Speed | title: Str  | beat: Duration | minutes: Size {
@@ -33,7 +33,7 @@ pub data App {
   // It's frozen, since the whole App is copied at every key and beat.
   kept: Frozen<Village>,
   // Where the kept village is written, if anywhere.
-  file: Path? = none,
+  file: VillageFile? = none,
   running_trial: Trial? = none,
   // The latest trials to finish, oldest first.
   trials: List<Figures> = [],
@@ -66,8 +66,9 @@ pub fn App.new(take village: Village) -> App {
 }
 
 // Starts on the file's village, or on the sample if there's no such file.
-pub fn App.open(file: Path) -> App {
-  village = village_file.open(file) else return App { ..App.new(sample.lived_in()), file }
+pub fn App.open(path: Path) -> App {
+  var file = VillageFile.new(path)
+  village = file.open() else return App { ..App.new(sample.lived_in()), file }
   App { ..App.new(village), file, is_paused: true }
 }
 
@@ -81,15 +82,17 @@ pub fn App.keep(edit self) {
   claim identical(@kept.value, old @village) and identical(@village, old @village)
 
   @kept = Frozen.of(@village)
-  @notice = write_kept(@file, @village)
+  @notice = write_kept(edit @file, @village)
 }
 
 // Returns what to tell the trainee.
-fn write_kept(file: Path?, village: Village) -> Text {
-  path = file
+fn write_kept(edit named: VillageFile?, village: Village) -> Text {
+  edit file = named
     else return "Kept, but only until you quit. Start with a file's name to keep it for longer."
-  village_file.save(path, village) catch e {
+  file.save(village) catch e {
     reason = match e {
+      Changed(_) =>
+        return "Kept for now, but the file has changed. Move it aside, and press k again."
       io.Error(error) => "{error.reason}"
       Flaw(flaw) => "{flaw.message}"
     }
@@ -97,7 +100,7 @@ fn write_kept(file: Path?, village: Village) -> Text {
     return "Kept for now, but couldn't write the file: {reason}."
   }
 
-  "Kept, and written to {path.display()}"
+  "Kept, and written to {file.path.display()}"
 }
 
 pub fn App.go_back(edit self) {

@@ -151,8 +151,8 @@ test "k leaves alone notes that were saved under the file's name" with scenarios
     program = start_on_sample("ours")
     write_file("ours", "my notes")
     press(program, "dk", changed)
-    press(program, "d", "Forge Ln")
-    press(program, "by", "Ash Grove")
+    press(program, "x", "Quarry Rd")
+    press(program, "by\x1b[C", "Ash Grove")
     press(program, "k", changed)
     expect read_file("ours") == "my notes"
 

@@ -12,26 +12,55 @@ pub table Flaw | message: LogLine {
   unsound      | "it isn't a sound village"
 }
 
+// The file holds something that this run didn't last read or write there.
+pub data Changed {}
+
+// The contents are frozen, since the whole App is copied at every key and beat.
+pub type VillageFile {
+  pub readonly path: Path,
+  // What this run last read or wrote there.
+  known: Frozen<List<u8>>? = none,
+  // What a save may have left there instead, if it failed and so did undoing it.
+  unconfirmed: Frozen<List<u8>>? = none,
+}
+
+pub fn VillageFile.new(path: Path) -> VillageFile { VillageFile { path } }
+
 // Returns none if there's no such file.
-pub fn open(path: Path) -> Village? {
+pub fn VillageFile.open(edit self) -> Village? {
   claim if succeeds and result is some(village) { is_sound(village) }
 
-  decode(try contents_of(path))
+  contents = try contents_of(@path)
+  village = decode(contents)
+  @known = Frozen.of(contents)
+  village
 }
 
 // If this fails, the file is as it was.
-pub fn save(path: Path, village: Village) {
-  contents = encode(village).into_bytes()
-  _ = decode(contents)  // Never replace a file with one that wouldn't open.
-  before = contents_of(path)
-  io.save(path, contents) catch e {
+pub fn VillageFile.save(edit self, village: Village) {
+  contents = Frozen.of(encode(village).into_bytes())
+  _ = decode(contents.value)  // Never replace a file with one that wouldn't open.
+  before = contents_of(@path) catch io.Error { reason: :is_folder | :not_file, .. } {
+    fail Changed {}
+  }
+
+  if before is not none {
+    if before == @unconfirmed?.value { @known = @unconfirmed }
+    if before != @known?.value { fail Changed {} }
+  }
+
+  @unconfirmed = contents
+  io.save(@path, contents.value) catch e {
     // A disk can fail at the last sync, when the file has already been replaced.
-    if before != contents and contents_of(path) == contents {
-      if before is some(earlier) { io.save(path, earlier) } else { io.remove(path) }
+    if before != contents.value and contents_of(@path) == contents.value {
+      if before is some(earlier) { io.save(@path, earlier) } else { io.remove(@path) }
     }
 
+    @unconfirmed = none
     fail e
   }
+
+  @known = @unconfirmed.take()
 }
 
 fn contents_of(path: Path) -> List<u8>? {

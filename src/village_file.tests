@@ -184,27 +184,54 @@ test "a crowd that's too large to count, or a tank with no room, is refused" {
 
 with Fs, Disk, FileInfo, FileControl = FakeDisk.new()
 
+fn on_disk() -> Village? {
+  var file = VillageFile.new("ours")
+  file.open()
+}
+
 test "a save that fails at any step leaves the file as it was" {
+  var file = VillageFile.new("ours")
   before: Village? = each(none, sample.blank())
-  if before is some(village) { save("ours", village) }
+  if before is some(village) { file.save(village) }
   Fs.failing_changes = [each(0..12)]
   var expected: Village? = small()
-  save("ours", small()) catch _ { expected = before }
-  expect open("ours") == expected
+  file.save(small()) catch _ { expected = before }
+  expect on_disk() == expected
 }
 
 test "a power cut during a save leaves the old village or the new one" {
-  save("ours", sample.blank())
+  var file = VillageFile.new("ours")
+  file.save(sample.blank())
   Disk.power_loss_after = each(0..10)
-  save("ours", small()) catch _ {}
+  file.save(small()) catch _ {}
   Disk.restart(each(0..10))
-  expect open("ours") is some(village) and (village == small() or village == sample.blank())
+  expect on_disk() is some(village) and (village == small() or village == sample.blank())
 }
 
 test "a file isn't replaced by a village that wouldn't open" {
+  var file = VillageFile.new("ours")
   var village = small()
-  save("ours", village)
+  file.save(village)
   village.resize_tank(0)
-  expect save("ours", village) fails Flaw.unsound
-  expect open("ours") == small()
+  expect file.save(village) fails Flaw.unsound
+  expect on_disk() == small()
+}
+
+test "what a failed save left in the file isn't taken for another's work" {
+  var file = VillageFile.new("ours"), later = small()
+  later.step()
+  if each(false, true) { file.save(sample.blank()) }
+
+  // The second failure may stop the old file from being put back.
+  Fs.failing_changes = [each(0..12), each(0..12)]
+  file.save(small()) catch io.Error(_) {}
+  Fs.failing_changes = []
+  file.save(later)
+  expect on_disk() == later
+}
+
+test "a folder in the file's place counts as a change" {
+  var file = VillageFile.new("ours")
+  io.make_folders("ours")
+  expect file.save(small()) fails Changed {}
 }
