@@ -810,3 +810,13 @@ test "every age on the map is whole, whatever the village, the screen's size or 
     }
   }
 }
+
+test "a pump that starts and stops within each minute isn't shown as off" {
+  var desk = kept_sample()
+  desk.press("o" + to_the_tank + ("-".repeat(20) + "\t").repeat(3))
+  expect shows(desk.run_to("Mon 00:30"), "Pump 500 L/min")
+  expect shows(desk.press("a" + right), "Pump 500 L/min")
+  expect shows(desk.press("p"), "Pump no power")
+  expect shows(desk.press("p"), "Pump off")
+  expect shows(desk.run_to("Mon 00:31"), "Pump 500 L/min")
+}
