@@ -62,7 +62,7 @@ fn tank_lines(app: App) {
   line("Pump", pump_state(tank))
 }
 
-fn pump_state(tank: Tank) -> Text {
+pub fn pump_state(tank: Tank) -> Text {
   if not tank.has_power { return "no power" }
   if tank.is_pumping { "{look.liters(pump_liters_per_minute)}/min" } else { "off" }
 }

@@ -49,6 +49,8 @@ pub data PlainVillage {
   levels: Levels,
   is_pumping: Bool = false,
   is_cut_off: Bool = false,
+  // What the panel should say of the pump, once it has power.
+  pump_reading: Text = "off",
   tank: Deque<Int> = Deque(),
   tank_log: List<Outflow> = [],
   streets: List<PlainStreet> = [],
@@ -160,6 +162,7 @@ pub fn PlainVillage.resize_tank(edit self, capacity: Int) {
 pub fn PlainVillage.cut_power(edit self) {
   @is_cut_off = true
   @is_pumping = false
+  @pump_reading = "off"
 }
 
 // Lets water out until it fits in `room`, and returns how many liters that took.
@@ -178,7 +181,10 @@ pub fn PlainVillage.step(edit self) {
     }
   }
 
+  held = @tank.size
   if not @is_cut_off { @run_pump() }
+  @pump_reading = if @tank.size > held { "{@tank.size - held} L/min" } else { "off" }
+
   wanted = @streets.map(street => {
     Int(demand.liters_due(street.plan.homes * street.plan.daily_liters_per_home, @now))
   })

@@ -80,6 +80,8 @@ fn Pair.run(edit self, minutes: Size) {
 fn Pair.compare_readings(self) {
   expect @real.now == @plain.now and @real.tank.is_pumping == @plain.is_pumping
   expect @real.tank.has_power != @plain.is_cut_off
+  expect panel.pump_state(@real.tank)
+    == if @plain.is_cut_off { "no power" } else { @plain.pump_reading }
   expect @real.ledger == Ledger {
     pumped: @plain.pumped,
     used: @plain.used,
