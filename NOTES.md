@@ -39,6 +39,9 @@ None.
   the street's homes or their use are set to 0.
 - A street's homes draw exactly their daily use in any 24 hours, with peaks at breakfast and supper.
 - The pump gives 600 liters a minute. It starts at the lower refill level and stops at the upper one.
+- The panel shows what the pump delivered in the latest minute, not counting works, or "off" if that
+  was nothing. It says "no power" during a cut, and "off" after one until a minute has run. An older
+  file that was kept just as a refill finished also opens with "off".
 - If the tank can't meet the draw, the homes share what there is in proportion, and then the hydrants
   do. Shares are whole liters, and the streets take turns at being rounded up, so that each gets its
   part over time. What homes miss is reported, and isn't made up later.

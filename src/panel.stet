@@ -7,7 +7,7 @@ import ./flush { Flush }
 import ./look
 import ./record { Record }
 import ./setting { StreetSetting, TankSetting }
-import ./tank { Tank, pump_liters_per_minute }
+import ./tank { Tank }
 
 const columns = 30
 
@@ -64,7 +64,7 @@ fn tank_lines(app: App) {
 
 pub fn pump_state(tank: Tank) -> Text {
   if not tank.has_power { return "no power" }
-  if tank.is_pumping { "{look.liters(pump_liters_per_minute)}/min" } else { "off" }
+  if tank.last_delivery() > 0 { "{look.liters(tank.last_delivery())}/min" } else { "off" }
 }
 
 // Says in one line what the selected street's last flush achieved.

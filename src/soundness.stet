@@ -5,6 +5,7 @@ import ./flush { Flush }
 import ./grid { Direction, Place }
 import ./history { History, Period, period_minutes, periods_kept }
 import ./street { Street }
+import ./tank { pump_liters_per_minute }
 import ./village { Village }
 import ./water { Water }
 
@@ -13,6 +14,8 @@ pub fn is_sound(village: Village) -> Bool {
     and is_on_the_grid(village)
     and is_named_in_order(village)
     and is_water_in_order(village)
+    and village.tank.last_delivery()
+      <= (if village.tank.has_power { pump_liters_per_minute } else { 0 })
     and is_history_within(village.tank_history, village.now, village.now)
     and village.streets.all(street => has_true_record(street, village.now))
 }

@@ -16,6 +16,8 @@ pub type Tank {
   pub readonly water: Water,
   pub readonly is_pumping: Bool = false,
   pub readonly has_power: Bool = true,
+  // The liters that finished a refill, if the latest minute did that.
+  pub readonly topped_up: Size = 0,
 }
   // The tank never overflows.
   claim @water.liters <= @capacity
@@ -26,6 +28,7 @@ pub type Tank {
   claim every method except [resize] { @capacity == old @capacity }
   claim every method except [set_levels] { @levels == old @levels }
   claim every method except [set_power] { @has_power == old @has_power }
+  claim every method except [refill, set_power] { @last_delivery() == (old self).last_delivery() }
 
 pub Tank is Json
 
@@ -53,7 +56,9 @@ pub fn Tank.refill(edit self, now: Minute) -> Size {
   claim @water.liters == old @water.liters + result
   claim @water.each_liter() == (old @water).each_liter() + repeated(now, result)
   claim has_pumped(old self, result, @is_pumping)
+  claim @last_delivery() == result
 
+  @topped_up = 0
   if @has_power and @water.liters <= @capacity * @levels.start / 100 { @is_pumping = true }
   if not @is_pumping { return 0 }
 
@@ -61,7 +66,13 @@ pub fn Tank.refill(edit self, now: Minute) -> Size {
   liters = min(room, pump_liters_per_minute)
   @water.pour(Water.fresh(liters, now))
   @is_pumping = liters < room
+  if not @is_pumping { @topped_up = liters }
   liters
+}
+
+// Returns what the pump gave in the latest minute, apart from works, or 0 if it's been cut since.
+pub fn Tank.last_delivery(self) -> Size {
+  if @is_pumping { pump_liters_per_minute } else { @topped_up }
 }
 
 pub fn Tank.draw(edit self, liters: Size) -> Water {
@@ -90,7 +101,10 @@ pub fn Tank.set_power(edit self, has_power: Bool) {
   claim @has_power == has_power and @is_pumping == (old @is_pumping and has_power)
 
   @has_power = has_power
-  if not has_power { @is_pumping = false }
+  if not has_power {
+    @is_pumping = false
+    @topped_up = 0
+  }
 }
 
 // Returns how many liters had to be drained because they no longer fit.

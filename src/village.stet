@@ -176,6 +176,7 @@ fn Village.taps_want(self) -> List<Size> { @streets.map(street => street.taps_wa
 pub fn Village.step(edit self) -> ignorable List<Tally> {
   claim @now == old @now + 1 and @streets.size == old @streets.size
   claim has_pumped(old @tank, @ledger.pumped - old @ledger.pumped, @tank.is_pumping)
+  claim @tank.last_delivery() == @ledger.pumped - old @ledger.pumped
   claim every at, street in old @streets {
     @streets[at].hydrant == a_minute_on(street.hydrant_during(old @now))
   }

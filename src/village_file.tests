@@ -117,6 +117,13 @@ test "a pump that runs without power is refused, though either is sound by itsel
   expect decode(forged([cut, pumping])) fails Flaw.unsound
 }
 
+test "a pump that gave more than it could is refused" {
+  cut = (`"has_power":true`, `"has_power":false`)
+  expect decode(forged([(`"topped_up":0`, `"topped_up":600`)])).tank.last_delivery() == 600
+  expect decode(forged([(`"topped_up":0`, `"topped_up":601`)])) fails Flaw.unsound
+  expect decode(forged([(`"topped_up":0`, `"topped_up":1`), cut])) fails Flaw.unsound
+}
+
 test "water that's from the future, or has overtaken older water, is refused" {
   change = each(
     (`"pumped_at":583`, `"pumped_at":782`),
