@@ -820,3 +820,12 @@ test "a pump that starts and stops within each minute isn't shown as off" {
   expect shows(desk.press("p"), "Pump off")
   expect shows(desk.run_to("Mon 00:31"), "Pump 500 L/min")
 }
+
+test "a hydrant that has just been opened shows no flow until a minute has run" {
+  (start, flow) = each((dry_sample(), "0"), (kept_sample(), "1,000"))
+  var desk = start
+  expect shows(desk.press("f"), "Hydrant, OPEN -│")
+  desk.app.village.step()
+  expect shows(desk.screen(), "Hydrant, OPEN {flow} L/min")
+  expect shows(desk.press("oo"), "Hydrant, OPEN -│")
+}
