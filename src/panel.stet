@@ -8,6 +8,7 @@ import ./look
 import ./record { Record }
 import ./setting { StreetSetting, TankSetting }
 import ./tank { Tank }
+import ./village { Village }
 
 const columns = 30
 
@@ -35,12 +36,15 @@ fn street_lines(app: App, at: Size) {
     line("At the taps", look.days_if_any(street.record.tap_age))
   }
 
-  full_flow = app.village.hydrant_flow(at)
-  if street.hydrant is :shut {
-    line("Hydrant, shut", "{look.liters(full_flow)}/min")
-  } else {
-    line("Hydrant, OPEN", "{look.liters(street.record.hydrant_liters else full_flow)}/min")
-  }
+  title = if street.hydrant is :shut { "Hydrant, shut" } else { "Hydrant, OPEN" }
+  line(title, hydrant_reading(app.village, at))
+}
+
+pub fn hydrant_reading(village: Village, at: Size) -> Text {
+  street = village.streets[at]
+  if street.hydrant is :shut { return "{look.liters(village.hydrant_flow(at))}/min" }
+  liters = street.record.hydrant_liters else village.hydrant_flow(at)
+  "{look.liters(liters)}/min"
 }
 
 fn tank_lines(app: App) {

@@ -295,6 +295,12 @@ pub fn PlainVillage.report(self, names: [Text]) -> List<Text> {
   lines
 }
 
+pub fn PlainVillage.hydrant_reading(self, street: PlainStreet) -> Text {
+  if street.hydrant is :shut { return "{in_liters(@hydrant_rate(street.to))}/min" }
+  if street.spells.last()?.opened_at == @now { return "-" }
+  "{in_liters(flushed(street.between(@now - 1, @now)))}/min"
+}
+
 // Works out the line on its last flush from the log, or returns none if it has never had one.
 pub fn PlainStreet.flush_line(self, now: Int) -> Text? {
   spell = try @spells.last_where(opening => opening.shut_at is none or @given_in(opening) > 0)

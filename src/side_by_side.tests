@@ -112,6 +112,7 @@ fn Pair.compare(self) {
     expect street.record.flushed_liters == flushed(plain.log)
     @compare_past_week(street.record.history, plain.log)
     expect panel.flush_text(street.record, @real.now) == plain.flush_line(@plain.now)
+    expect panel.hydrant_reading(@real, at) == @plain.hydrant_reading(plain)
   }
 
   printed = report.of(@real).text().lines().map(line => line.words().list().join(" "))
