@@ -48,6 +48,7 @@ None.
 - A hydrant draws 1.5 meters a second through the narrowest pipe between it and the tank, up to 1,000
   liters a minute. Hydrants that are open together don't slow each other while the tank has water.
 - The panel shows what an open hydrant gave in the latest minute, and the most that a shut one could.
+  One that has just been opened shows "-" until a minute has run.
 - A routine flush starts at 09:00 on every nth day, counted from the model's first, unless the
   hydrant is open already.
 - A flush is judged by the first water at the street's taps after it, and by how long they stay

@@ -43,7 +43,7 @@ fn street_lines(app: App, at: Size) {
 pub fn hydrant_reading(village: Village, at: Size) -> Text {
   street = village.streets[at]
   if street.hydrant is :shut { return "{look.liters(village.hydrant_flow(at))}/min" }
-  liters = street.record.hydrant_liters else village.hydrant_flow(at)
+  liters = street.record.hydrant_liters else return "-"
   "{look.liters(liters)}/min"
 }
 
