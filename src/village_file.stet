@@ -40,10 +40,9 @@ pub fn VillageFile.open(edit self) -> Village? {
 pub fn VillageFile.save(edit self, village: Village) {
   contents = Frozen.of(encode(village).into_bytes())
   _ = decode(contents.value)  // Never replace a file with one that wouldn't open.
-  before = contents_of(@path) catch io.Error { reason: :is_folder | :not_file, .. } {
-    fail Changed {}
-  }
 
+  if io.stat(@path) is some(found) and found.kind is not :file { fail Changed {} }
+  before = contents_of(@path)
   if before is not none {
     if before == @unconfirmed?.value { @known = @unconfirmed }
     if before != @known?.value { fail Changed {} }
