@@ -48,6 +48,14 @@ only 177 liters a minute. Lower the tank's refill levels too, and its flag stays
 
 It models age and volume, and not pressure or chlorine. NOTES.md has the model's rules.
 
+## Judging a flush
+The line under the chart says what a street's last flush cost, and how long its taps then stayed
+fresh. That count stops for good if you change a pipe between the tank and those taps, or a power cut
+empties the tank, and the line says which. An opening that gave no water isn't a flush.
+
+Other changes can still sway a verdict: the tank's size and levels, the number of homes and their
+use, or works and flushes on other streets. To see what a flush does by itself, change nothing else.
+
 ## Cutting the power
 Low refill levels freshen the water, and `p` shows what they cost. With the power cut, the top line
 says NO POWER, and the village lives on what its tank holds. The sample's lasts from Monday 00:00 to
@@ -73,11 +81,16 @@ Given a FILE, the program opens its village, paused, or the sample if there's no
 writes it, and trials aren't in it. A file that can't be read, or has been damaged or edited, is
 refused with exit status 1. With no FILE, the kept village lasts until you quit.
 
+`k` writes only if there's no such file, or if it holds exactly what this run last read or wrote
+there. Otherwise it leaves the file alone, and keeps the village until you quit, so move the file
+aside and press `k` again. Two runs that write at the same instant aren't caught, and one can still
+replace the other's work.
+
 ## What's proved
 These hold for any village, in each minute and each change that's made to it. The numbers are those
 of the rules in NOTES.md. The proofs cover the model's figures. It's only tested that each key asks
 for the right change, that the screen shows those figures, and that a long run or a trial is just one
-minute after another. REVIEWS.md lists the known bugs.
+minute after another. REVIEWS.md has what reviews have found.
 
 1. **Every liter is accounted for.** The liters pumped in equal those in the tank and pipes, plus
    those used, flushed and drained. What taps give is booked as used, what hydrants give as flushed,
@@ -122,15 +135,18 @@ These are proved too:
   liters a minute up to the upper one.
 - A change to a street, the tank or a hydrant takes effect, unless it's refused as in 10, and leaves
   the settings of all the others alone.
-- A flush stops being judged if its street has no homes, or no daily use. A dry tank doesn't stop it,
-  so days when no tap ran can count toward how long a flush lasted.
+- After each minute, the pump's reading is just what was pumped in during it.
+- Once its hydrant is shut, a flush stops being judged if its street has no homes or no daily use, if
+  the size or length changes of a pipe that leads to its taps, or if a minute ends with the power cut
+  and the tank empty (rule 12). That nothing else stops it, and the reason given, are only tested.
+- Until a hydrant gives more water, its last flush isn't replaced, and a final verdict doesn't change.
 
 ## What's checked as it runs
 A file is checked whenever it's opened, and before it's written. Its liters have to balance, its pipes
 be full and form a tree on the map, its tank not overflow, and its water be in order of age. Its pump
-can't be running without power. No street may have a flag without using water, or a record that
-understates its own chart or last flush. What happened earlier can't all be told from a village, so
-other damage is caught only by a checksum.
+can't be running without power, or have given more than it could. No street may have a flag without
+using water, or a record that understates its own chart or last flush. What happened earlier can't
+all be told from a village, so other damage is caught only by a checksum.
 
 No water is younger than 0 minutes, no count overflows, and a street that's asked for exists. The
 program isn't proved free of panics, and the proofs are about the calls that return.
@@ -140,10 +156,14 @@ A second, plain village (src/plain_village.tests) moves one liter at a time, and
 pattern of use with the real one. The two run side by side through forks, works on pipes and the
 tank, routine flushes, power cuts, a dry tank and water old enough to flag a street, both in set
 stories and under random changes. Every liter, flag and hydrant, the ledger and each row of the
-report have to agree, and so do the figures of three trials. After each change, the real village's
-file has to open.
+report have to agree. So do each street's line on its last flush, the readings of the pump and the
+hydrants, and the figures of three trials. After each change, the real village's file has to open.
 
-Writing the file is tested on a simulated disk, which fails or loses power at each step in turn.
+Writing the file is tested on a simulated disk, which fails or loses power at each step in turn. That
+`k` leaves others' work alone is tested with two runs on one file, which is also changed at random.
+
+That every age on the map is whole (rule 13) is tested on random villages and screen sizes, and
+behind each dialog.
 
 Pipe sizes, the daily pattern of use, what a flush bought, the clock's pace, the screen and the keys
 are tested by examples and random input. A script runs 600 streets through the built program, and

@@ -1,5 +1,8 @@
 # Reviews
 
+All four bugs below have since been mended. So have points 1 and 4 for the owner in each review, and
+the owner has settled the first review's point 6: those works stay refused. The other points are open.
+
 ## 2027-01-07, at d279eb7
 Two bugs, both in what the screen shows. None was found in the model, the report or the file. Each
 case begins on the sample at 80 by 24, paused early on Week 4, Mon, with the cursor on Quarry Rd.
