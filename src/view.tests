@@ -1,52 +1,14 @@
-// A Session runs the view with no terminal.
 import json
 import ./clock
+import ./desk {
+  Desk, down, dry_sample, escape, flushed_sample, kept_sample, left, one_street, right, shift_tab,
+  shows, to_the_tank, up, warnings,
+}
 import ./sample
 import ./soundness
 import ./street { Plan }
 import ./village { Village }
 import ./village_file
-
-const up = "\x1b[A"
-const down = "\x1b[B"
-const right = "\x1b[C"
-const left = "\x1b[D"
-
-type Desk { app: App, session: ui.Session }
-
-fn Desk.new(take app: App) -> Desk {
-  var desk = Desk { app, session: ui.Session.new((80, 24)) }
-  _ = desk.screen()
-  desk
-}
-
-fn Desk.frame(edit self) -> tui.Frame {
-  @session.render((edit provider) => with ui.View = edit provider { show(edit @app) })
-}
-
-fn Desk.screen(edit self) -> Text { @frame().text() }
-
-// Returns the screen after these keys.
-fn Desk.press(edit self, keys: Str) -> ignorable Text {
-  @session.send_keys(keys)
-  @screen()
-}
-
-fn Desk.wait(edit self, time: Duration) -> ignorable Text {
-  for _ in 0..time.ms() / 100 {
-    @session.advance(100ms)
-    _ = @screen()
-  }
-
-  @screen()
-}
-
-// A new village with one street, which has the cursor.
-fn one_street(plan: Plan = Plan {}) -> Desk {
-  var village = sample.blank()
-  _ = village.lay(:tank, :right, plan)
-  Desk.new(App.new(village))
-}
 
 test "the clock runs at the speed that it shows, and stops while paused" {
   var desk = one_street()
@@ -70,11 +32,6 @@ test "the cursor starts on the worst street, and the arrows move it to the neare
   expect desk.app.cursor is :tank
 }
 
-// Returns whether some row of the screen has these words in a run, whatever the spaces between.
-fn shows(screen: Str, words: Str) -> Bool {
-  screen.lines().any(line => line.words().list().join(" ").contains(words))
-}
-
 test "Tab goes through a street's settings, and - and + change them" {
   var desk = one_street()
   screen = desk.press("-\t++\t-\t=\t-\t+++")
@@ -90,7 +47,7 @@ test "Tab goes through a street's settings, and - and + change them" {
   expect shows(screen, "Routine flush - every 3 d +") and shows(screen, "Pipe holds 2,356 L")
   expect shows(screen, "Drawn beyond 1,350 L/day") and shows(screen, "Used up in 1.8 d")
   expect shows(desk.press("\t"), "Pipe - 100 mm +")
-  expect shows(desk.press("\x1b[Z"), "Routine flush - every 3 d +")
+  expect shows(desk.press(shift_tab), "Routine flush - every 3 d +")
 }
 
 test "a street's settings stop at their ends" {
@@ -133,7 +90,7 @@ test "x digs back along a dead end, and stops at a fork" {
 test "starting over asks first" {
   var desk = one_street()
   expect desk.press("n").contains("Start over?")
-  expect not desk.press("x\x1b").contains("Start over?") and desk.app.village.streets.size == 1
+  expect not desk.press("x" + escape).contains("Start over?") and desk.app.village.streets.size == 1
   desk.press("nv")
   expect desk.app.village.streets.size == 12
   desk.press("nb")
@@ -206,15 +163,6 @@ test "r shows the report while the clock runs, and a long one scrolls" {
   expect desk.press(down.repeat(30)).contains("in the pipes")
 }
 
-// Returns whether the header, the map, the panel and the report each show a flag.
-fn Desk.flags_shown(edit self) -> List<Bool> {
-  screen = @screen()
-  is_reported = @press("r").contains("STALE")
-  @press("r")
-  is_marked = screen.contains("■!") or screen.contains("▶!")
-  [screen.contains("1 flagged"), is_marked, screen.contains("STALE"), is_reported]
-}
-
 test "every part of the screen flags a street from its taps, and not from its pipe or its past" {
   (nowhere, everywhere) = (List.filled(4, false), List.filled(4, true))
   var desk = one_street(Plan { homes: 0, daily_liters_per_home: 50 })
@@ -279,7 +227,7 @@ test "the clock waits while the help is open" {
   var desk = one_street()
   desk.press("?")
   expect desk.wait(1s).contains("Things to try") and desk.app.village.now == 0
-  desk.press("\x1b")
+  desk.press(escape)
   expect not desk.wait(1s).contains("Things to try") and desk.app.village.now == 360
 }
 
@@ -307,20 +255,11 @@ test "the README's tour: a narrower pipe nearly clears the worst street, and a l
   expect look.days_if_any(desk.app.village.streets[9].record.history.past_week().oldest_age)
     == "7.4 d"
 
-  desk.press(up + left.repeat(4) + "\t----\t----")
+  desk.press(to_the_tank + "\t----\t----")
   desk.app.village.run(4 * clock.week)
   record = desk.app.village.streets[9].record
   expect record.history.past_week().oldest_age is some(age) and age <= 7 * clock.day
   expect record.flushed_liters == 0
-}
-
-const escape = "\x1b"
-
-// The sample, paused at Week 4, Mon 00:00 with the cursor on Quarry Rd, and kept.
-fn kept_sample() -> Desk {
-  var desk = Desk.new(App.new(sample.lived_in()))
-  desk.press(" k")
-  desk
 }
 
 test "b asks, and then y undoes a remedy and the week that followed it" {
@@ -370,13 +309,6 @@ test "a hydrant that was opened before going back doesn't slow the kept village'
   expect desk.press("by ").contains("6 hours/s") and desk.screen().contains("≈OPEN≈")
 }
 
-// Presses t, and returns the page that opens when the trial is over.
-fn Desk.trial(edit self) -> ignorable Text {
-  expect @press("t").contains("A trial is running")
-  while @app.running_trial is not none { @wait(100ms) }
-  @screen()
-}
-
 test "a trial measures the sample, and leaves it as it was" {
   var desk = kept_sample()
   expect shows(desk.trial(), "1 60% 90% 2 44,800 L 4% 0 L 0 L")
@@ -387,14 +319,13 @@ test "a trial measures the sample, and leaves it as it was" {
   expect desk.press(right).contains("Farm Track")
   expect desk.press("c").contains("lay pipe") and desk.app.village == sample.lived_in()
   expect desk.press("c").contains("Quarry Rd")
-  expect desk.press("c" + up + left.repeat(4) + "c").contains("Church St")
-    and desk.app.cursor is :tank
+  expect desk.press("c" + to_the_tank + "c").contains("Church St") and desk.app.cursor is :tank
   expect desk.press(left + right).contains("High St")
 }
 
 test "three remedies are compared from the same kept village" {
   var desk = kept_sample()
-  for remedy in ["\x1b[Z+++++++", "cby+++", "cby\t---"] {
+  for remedy in [shift_tab + "+++++++", "cby+++", "cby\t---"] {
     desk.press(remedy)
     desk.trial()
   }
@@ -485,29 +416,6 @@ test "at 80 by 24, the keys for keeping and trials are on the map and in the hel
   screen = desk.press("?")
   expect help.lines().all(line => screen.contains(line)) and screen.contains("esc back")
 }
-
-// Runs the village to a time in its fourth week, such as "Tue 00:00", and returns the screen.
-fn Desk.run_to(edit self, time: Str) -> ignorable Text {
-  while look.date(@app.village.now) != "Week 4, {time}" {
-    expect @app.village.now < 4 * clock.week
-    @app.village.step()
-  }
-
-  @screen()
-}
-
-// Returns the warnings on the top line.
-fn warnings(screen: Str) -> List<Str> {
-  ["NO POWER", "TANK DRY"].filter(warning => screen.lines()[0].contains(warning))
-}
-
-// Returns the liters in the tank, and all that have been pumped in.
-fn Desk.held_and_pumped(self) -> (Int, Int) {
-  (@app.village.tank.water.liters, @app.village.ledger.pumped)
-}
-
-// These keys move the sample's cursor there from Quarry Rd.
-const to_the_tank = up + left.repeat(4)
 
 test "with the power cut the sample runs dry, and the pump starts again once it's back" {
   var desk = kept_sample()
@@ -603,21 +511,6 @@ test "going back undoes a cut, and starting over gives a village with power" {
   expect desk.app.village.tank.has_power
 }
 
-// Returns the line on the selected street's last flush, which is above the two lines of keys.
-fn Desk.flush_line(edit self) -> Text { @screen().lines()[21].trim_end() }
-
-fn Desk.run_to_week(edit self, number: Size) {
-  @app.village.run((number - 1) * clock.week - @app.village.now)
-}
-
-// The sample, with Quarry Rd flushed at Mon 00:00, at a later time in that week.
-fn flushed_sample(time: Str) -> Desk {
-  var desk = kept_sample()
-  desk.press("f")
-  desk.run_to(time)
-  desk
-}
-
 const quarry_flush = "Last flush: 10,000 L. Taps 16.0 d → 5.1 d"
 
 test "a flush gets no credit for a later change to its own pipe, or to one that feeds it" {
@@ -707,39 +600,11 @@ test "an opening that gives no water doesn't hide works from the last flush" {
   expect desk.flush_line() == "{quarry_flush}, and then a pipe was changed."
 }
 
-// The sample at Thu 00:00, when a cut has emptied its tank.
-fn dry_sample() -> Desk {
-  var desk = kept_sample()
-  desk.press("p")
-  desk.run_to("Thu 00:00")
-  desk
-}
-
 test "ten minutes of an open hydrant on a dry tank aren't a flush" {
   var desk = dry_sample()
   desk.press("f")
   expect desk.run_to("Thu 00:10").contains("Hydrant, shut")
   expect desk.flush_line().starts_with("Never flushed.")
-}
-
-// Returns the ages on the map, row by row, and any pieces of one. Nothing else is written in the
-// water's colors but the legend.
-fn Desk.ages_on_map(edit self) -> List<Text> {
-  runs = @frame().runs().flat_map(row => row.filter(run => {
-    style = Style { ..run.style, dim: false }  // A dialog dims what's behind it.
-    look.Band.all.any(band => band.style() == style) and not run.text.contains("■")
-  }))
-
-  var written = ""
-  for run in runs {
-    for char in run.text.chars {
-      written.push_char(if char.utf8_size() == 1 { char } else { '|' })
-    }
-
-    written.push('|')
-  }
-
-  written.split('|').filter(piece => not piece.is_blank()).map(piece => "{piece}")
 }
 
 test "the map's left edge doesn't make 16.0 d read as 6.0 d" {
