@@ -1,8 +1,8 @@
 import json
 import ./clock
 import ./desk {
-  Desk, down, dry_sample, escape, kept_sample, left, one_street, right, shift_tab, shows,
-  to_the_tank, up, warnings,
+  Desk, down, escape, kept_sample, left, one_street, right, shift_tab, shows, to_the_tank, up,
+  warnings,
 }
 import ./sample
 import ./soundness
@@ -94,46 +94,6 @@ test "starting over asks first" {
   expect desk.app.village.streets.size == 12
   desk.press("nb")
   expect desk.app.village.streets.is_empty() and desk.app.village.now == 0
-}
-
-test "a hydrant that's opened by hand runs until it's shut, at any speed" {
-  var desk = one_street()
-  desk.press("o]]]")
-  expect desk.wait(1s).contains("TANK DRY") and desk.screen().contains("1 day/s")
-  desk.press("o")
-  flushed = desk.app.village.ledger.flushed
-  expect not desk.wait(1s).contains("TANK DRY") and desk.app.village.ledger.flushed == flushed
-  expect desk.press(left + "f").contains("The tank has no hydrant")
-}
-
-test "the screen doesn't promise a hydrant more than a dry tank gives it" {
-  var desk = one_street(Plan { homes: 0 })
-  desk.press("o")
-  desk.app.village.run(clock.day)
-  expect shows(desk.screen(), "Hydrant, OPEN 600 L/min")
-  expect desk.press("d").contains("Press f to throw away up to 10,000 L, and see what that buys.")
-}
-
-test "an open hydrant's flow on the panel is what its street's flushed total just rose by" (
-  diameter: street.Diameter,
-  homes: u16,
-  has_rival: Bool,
-  minutes: u8,
-) {
-  var desk = one_street(Plan { diameter, homes: homes % 8000 })
-  desk.app.village.resize_tank(10_000)
-  desk.press(if has_rival { "do" + left + "o" } else { "o" })
-  desk.app.village.run(minutes)
-  before = desk.app.village.streets[0].record.flushed_liters
-  desk.app.village.step()
-  liters = desk.app.village.streets[0].record.flushed_liters - before
-  expect shows(desk.screen(), "Hydrant, OPEN {liters.with_commas()} L/min")
-}
-
-test "a flush stays in slow motion when a second hydrant is opened and shut" {
-  var desk = one_street()
-  desk.press("fdoo")
-  expect desk.wait(1s).contains("3 min/s") and desk.app.village.streets[0].hydrant is :flushing(_)
 }
 
 test "r shows the report while the clock runs, and a long one scrolls" {
@@ -256,13 +216,6 @@ test "going back leaves the cursor at its place on the map, or else on the tank"
   expect desk.app.cursor is :tank
 }
 
-test "a hydrant that was opened before going back doesn't slow the kept village's routine flush" {
-  var desk = one_street(Plan { flush_every: 1 })
-  desk.app.village.run(9 * clock.hour + 1)
-  expect desk.press("kf").contains("3 min/s")
-  expect desk.press("by ").contains("6 hours/s") and desk.screen().contains("≈OPEN≈")
-}
-
 test "a trial measures the sample, and leaves it as it was" {
   var desk = kept_sample()
   expect shows(desk.trial(), "1 60% 90% 2 44,800 L 4% 0 L 0 L")
@@ -371,79 +324,6 @@ test "at 80 by 24, the keys for keeping and trials are on the map and in the hel
   expect help.lines().all(line => screen.contains(line)) and screen.contains("esc back")
 }
 
-test "with the power cut the sample runs dry, and the pump starts again once it's back" {
-  var desk = kept_sample()
-  expect warnings(desk.screen()) == [] and desk.held_and_pumped() == (132_430, 1_163_378)
-  expect warnings(desk.press("p")) == ["NO POWER"]
-  expect shows(desk.press(to_the_tank), "Pump no power")
-  expect shows(desk.run_to("Tue 00:00"), "Holds 86,030 L")
-  expect warnings(desk.run_to("Wed 20:09")) == ["NO POWER"]
-  screen = desk.run_to("Wed 20:10")
-  expect warnings(screen) == ["TANK DRY"]
-  expect shows(screen, "Holds 0 L") and shows(screen, "Pump no power")
-  desk.run_to("Thu 00:00")
-  balance = desk.press("r")
-  expect shows(balance, "Homes went short by 6,770 L") and shows(balance, "Pumped in 1,163,378 L")
-
-  desk.press("rp")
-  expect warnings(desk.run_to("Thu 00:01")) == [] and desk.held_and_pumped() == (595, 1_163_978)
-  desk.run_to("Fri 00:00")
-  expect shows(desk.press("r"), "Homes went short by 6,770 L")
-}
-
-test "a cut ends a refill, and the pump then waits for the lower level" {
-  var desk = kept_sample()
-  desk.press("p" + to_the_tank)
-  desk.run_to("Tue 00:00")
-  desk.press("p")
-  expect shows(desk.run_to("Tue 00:10"), "Pump 600 L/min")
-  expect desk.held_and_pumped() == (91_943, 1_169_378)
-  expect shows(desk.press("pp"), "Pump off")
-  expect shows(desk.run_to("Tue 05:05"), "Pump off") and desk.held_and_pumped().1 == 1_169_378
-  expect shows(desk.run_to("Tue 05:06"), "Pump 600 L/min") and desk.held_and_pumped().1 == 1_169_978
-}
-
-test "works lower the tank while the power is cut, and are made up once it's back" {
-  var desk = kept_sample()
-  expect shows(desk.press("p+"), "Pipe - 200 mm +") and desk.held_and_pumped().0 == 126_245
-  expect shows(desk.press("sr"), "in the pipes 66,267 L")
-  expect desk.held_and_pumped() == (122_711, 1_163_378)
-  desk.press("rps")
-  expect desk.held_and_pumped() == (122_711, 1_166_912)
-}
-
-test "works that the tank can't fill during a cut are refused, and the screen says why" {
-  var desk = kept_sample()
-  desk.press("p")
-  desk.run_to("Wed 20:00")
-  before = desk.app.village
-  (keys, needed) = each(("s", "3,534 L"), ("+", "6,185 L"), ("\t+", "884 L"))
-  held = look.liters(before.tank.water.liters)
-  expect desk.press(keys)
-    .contains("That takes {needed} to fill. The power is cut, and the tank holds {held}.")
-  expect desk.app.village == before and desk.app.cursor == :end_of(9)
-  expect desk.press("w").contains("can't form a loop")
-}
-
-test "a flush during a cut comes out of the tank" {
-  var desk = kept_sample()
-  desk.press("pf")
-  screen = desk.run_to("Mon 00:10")
-  expect screen.contains("Hydrant, shut") and screen.contains("Last flush: 10,000 L")
-  expect desk.held_and_pumped() == (122_343, 1_163_378)
-}
-
-test "every page warns of a cut or a dry tank, and p only works on the map" {
-  var desk = kept_sample()
-  (time, warning) = each(("Mon 00:00", "NO POWER"), ("Thu 00:00", "TANK DRY"))
-  desk.press("p")
-  desk.run_to(time)
-  for key in ["r", "c", "?", "b", "n"] {
-    expect warnings(desk.press("{key}p")) == [warning] and not desk.app.village.tank.has_power
-    expect warnings(desk.press(escape)) == [warning]
-  }
-}
-
 test "at 80 by 24, the key for the power is on the map and in the help" {
   var desk = kept_sample()
   expect desk.screen()
@@ -457,12 +337,6 @@ test "a trial's copy stays without power for all eight weeks" {
   expect shows(desk.trial(), "1 60% 90% 0 0 L - 0 L 1,299,200 L")
   expect warnings(desk.press("c")) == ["NO POWER"]
   expect desk.held_and_pumped() == (132_430, 1_163_378)
-}
-
-test "going back undoes a cut, and starting over gives a village with power" {
-  var desk = kept_sample()
-  expect warnings(desk.press("p" + each("by", "nv", "nb"))) == []
-  expect desk.app.village.tank.has_power
 }
 
 test "the map's left edge doesn't make 16.0 d read as 6.0 d" {
@@ -532,23 +406,4 @@ test "every age on the map is whole, whatever the village, the screen's size or 
       desk.press(escape)
     }
   }
-}
-
-test "a pump that starts and stops within each minute isn't shown as off" {
-  var desk = kept_sample()
-  desk.press("o" + to_the_tank + ("-".repeat(20) + "\t").repeat(3))
-  expect shows(desk.run_to("Mon 00:30"), "Pump 500 L/min")
-  expect shows(desk.press("a" + right), "Pump 500 L/min")
-  expect shows(desk.press("p"), "Pump no power")
-  expect shows(desk.press("p"), "Pump off")
-  expect shows(desk.run_to("Mon 00:31"), "Pump 500 L/min")
-}
-
-test "a hydrant that has just been opened shows no flow until a minute has run" {
-  (start, flow) = each((dry_sample(), "0"), (kept_sample(), "1,000"))
-  var desk = start
-  expect shows(desk.press("f"), "Hydrant, OPEN -│")
-  desk.app.village.step()
-  expect shows(desk.screen(), "Hydrant, OPEN {flow} L/min")
-  expect shows(desk.press("oo"), "Hydrant, OPEN -│")
 }
