@@ -1,4 +1,5 @@
 import ./clock { day, week }
+import ./desk { down, left, one_street, shows }
 import ./sample
 import ./street { Plan }
 
@@ -55,4 +56,23 @@ test "the report says so if homes went short" {
   expect not of(village).text().contains("went short")
   village.run(day)
   expect figures(village).last() == 5000 * 400 - village.ledger.used
+}
+
+test "r shows the report while the clock runs, and a long one scrolls" {
+  var desk = one_street()
+  expect desk.press("r").contains("Pumped in")
+  expect shows(desk.wait(4s), "Church St 4 1.0 d 1.0 d 1.0 d 0 L 0 L")
+  expect desk.press("r").contains("Pipe holds")
+  expect not desk.press("d".repeat(30) + "r").contains("Pumped in")
+  expect desk.press(down.repeat(30)).contains("in the pipes")
+}
+
+test "a flag and a large flushed total both fit in the report at 80 columns" {
+  set_time_limit(120s)
+  var desk = one_street()
+  desk.press("d".repeat(30) + left.repeat(40) + "ao")
+  desk.app.village.run(18 * week)
+  flushed = look.liters(desk.app.village.ledger.flushed)
+  screen = desk.press("r" + down.repeat(40))
+  expect screen.contains("0 L STALE") and screen.count(flushed) == 2
 }

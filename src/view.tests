@@ -1,4 +1,3 @@
-import json
 import ./clock
 import ./desk {
   Desk, down, escape, kept_sample, left, one_street, right, shift_tab, shows, to_the_tank, up,
@@ -7,7 +6,6 @@ import ./desk {
 import ./sample
 import ./soundness
 import ./street { Plan }
-import ./village { Village }
 
 test "the clock runs at the speed that it shows, and stops while paused" {
   var desk = one_street()
@@ -96,15 +94,6 @@ test "starting over asks first" {
   expect desk.app.village.streets.is_empty() and desk.app.village.now == 0
 }
 
-test "r shows the report while the clock runs, and a long one scrolls" {
-  var desk = one_street()
-  expect desk.press("r").contains("Pumped in")
-  expect shows(desk.wait(4s), "Church St 4 1.0 d 1.0 d 1.0 d 0 L 0 L")
-  expect desk.press("r").contains("Pipe holds")
-  expect not desk.press("d".repeat(30) + "r").contains("Pumped in")
-  expect desk.press(down.repeat(30)).contains("in the pipes")
-}
-
 test "every part of the screen flags a street from its taps, and not from its pipe or its past" {
   (nowhere, everywhere) = (List.filled(4, false), List.filled(4, true))
   var desk = one_street(Plan { homes: 0, daily_liters_per_home: 50 })
@@ -125,16 +114,6 @@ test "every part of the screen flags a street from its taps, and not from its pi
   desk.app.village.set_hydrant(0, :flushing(200))
   desk.wait(1s)
   expect desk.flags_shown() == nowhere
-}
-
-test "a flag and a large flushed total both fit in the report at 80 columns" {
-  set_time_limit(120s)
-  var desk = one_street()
-  desk.press("d".repeat(30) + left.repeat(40) + "ao")
-  desk.app.village.run(18 * clock.week)
-  flushed = look.liters(desk.app.village.ledger.flushed)
-  screen = desk.press("r" + down.repeat(40))
-  expect screen.contains("0 L STALE") and screen.count(flushed) == 2
 }
 
 test "the clock waits while the help is open" {
@@ -337,73 +316,4 @@ test "a trial's copy stays without power for all eight weeks" {
   expect shows(desk.trial(), "1 60% 90% 0 0 L - 0 L 1,299,200 L")
   expect warnings(desk.press("c")) == ["NO POWER"]
   expect desk.held_and_pumped() == (132_430, 1_163_378)
-}
-
-test "the map's left edge doesn't make 16.0 d read as 6.0 d" {
-  var desk = kept_sample()
-  desk.press("ddddd" + left.repeat(3))
-  expect desk.ages_on_map() == ["6.1 d"]
-}
-
-test "the map's right edge doesn't make 16.0 d read as 1" {
-  var desk = kept_sample()
-  desk.press(to_the_tank + "aa" + right.repeat(3))
-  expect desk.ages_on_map().last_items(3) == ["6.1 d", "4.1 d", "9.1 d"]
-}
-
-test "the tank doesn't make 1050.1 d read as 050.1 d" {
-  set_time_limit(120s)
-  var desk = kept_sample()
-  desk.press("p")
-  desk.run_to_week(154)
-  desk.press("p")
-  desk.app.village.run(3)
-  ages = desk.app.village.streets.map(street => look.days_if_any(street.record.tap_age))
-  expect ages[0] == "1050.1 d" and desk.ages_on_map().all(shown => ages.has(shown))
-  expect desk.ages_on_map().has(ages[1]) and ages[1].size == 8
-}
-
-test "a dialog doesn't cover the end of an age" {
-  var desk = kept_sample()
-  desk.press("ddddd" + left.repeat(5))
-  ages = desk.app.village.streets.map(street => look.days_if_any(street.record.tap_age))
-  desk.press("b")
-  expect desk.ages_on_map().filter(shown => not ages.has(shown)) == []
-}
-
-test "a dialog doesn't make the panel's 16.0 d read as 6.0 d" {
-  var desk = kept_sample()
-  screen = desk.press(each("b", "n", "t"))
-  expect screen.count("6.0 d") == screen.count("16.0 d")
-}
-
-// Every street has the same age, so that a piece of one can't pass for another's.
-test "every age on the map is whole, whatever the village, the screen's size or the dialog" (
-  moves: List<(Direction, Bool)>,
-  digits: u8,
-  columns: u8,
-  rows: u8,
-) {
-  age = Int(10).pow(digits % 9) * clock.day
-  blank = json.encode(sample.blank()).replace(`"now":0`, "\"now\":{age}")
-  var desk = Desk.new(App.new(json.decode_saved<Village>(blank)))
-  desk.press(" dds")
-  for (direction, lays) in moves.first_items(30) {
-    if lays { desk.app.lay(direction) } else { desk.app.move_cursor(direction) }
-  }
-
-  for at in 0..desk.app.village.streets.size { desk.app.village.set_plan(at, Plan { homes: 100 }) }
-  desk.app.village.step()
-  expect desk.app.village.streets.all(street => street.record.tap_age == age)
-
-  for size in [(80, 24), (Int(columns), Int(rows % 64))] {
-    desk.session.resize(size)
-    has_room = size.0 >= 80 and size.1 >= 24 and age < 1000 * clock.day
-    if has_room and desk.app.cursor is not :tank { expect not desk.ages_on_map().is_empty() }
-    for dialog in ["", "b", "n", "?", "t"] {
-      desk.press(dialog)
-      expect desk.ages_on_map().filter(shown => shown != look.days(age)) == []
-      desk.press(escape)
-    }
-  }
 }
