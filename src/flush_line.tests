@@ -1,6 +1,8 @@
 import ./app { App }
 import ./clock
-import ./desk { Desk, down, dry_sample, flushed_sample, kept_sample, left, one_street, right, up }
+import ./desk {
+  Desk, down, dry_sample, flushed_sample, kept_sample, left, one_street, right, shift_tab, up,
+}
 import ./sample
 import ./street { Plan }
 import ./village_file
@@ -119,6 +121,22 @@ test "a flush whose last minute empties the tank is left unjudged" {
   desk.press("pf")
   desk.app.village.run(2)
   expect desk.flush_line() == "Last flush: 2,000 L. The tank ran dry before it could be judged."
+}
+
+// An earlier version kept this after the next test's keys. Don't write it again.
+const out_of_use_file: [u8] = embed "out_of_use.village"
+
+test "the first reason to stop judging a flush stands, also in a file that was kept earlier" {
+  var desk = flushed_sample("Mon 01:00")
+  desk.press("\t\t--" + shift_tab.repeat(2) + "-\t\t++")
+  expect desk.flush_line() == "{quarry_flush}, and then out of use."
+
+  reopened = village_file.decode(out_of_use_file)
+  expect reopened == desk.app.village
+  desk.app.village = reopened
+  expect desk.flush_line() == "{quarry_flush}, and then out of use."
+  desk.run_to_week(5)
+  expect desk.flush_line() == "{quarry_flush}, and then out of use."
 }
 
 test "opening and shutting a hydrant while paused leaves the last flush as it was" {

@@ -20,6 +20,25 @@ test "q quits, the terminal is put back, and the report is printed" {
   expect not Stdout.out.contains("each trial")
 }
 
+test "q closes the help, and only a second q quits" {
+  run_as_written()
+  started = Clock.monotonic()
+  Stdin.after(1s, "nb ?q")
+  Stdin.after(2s, "q")
+  expect main() == 0 and Clock.monotonic() - started >= 2s
+  expect Stdout.out.utf8() is some(printed)
+    and printed.lines().last_items(8) == [
+      "Street  Homes      now  past week     ever  past week    in all",
+      "",
+      "Pumped in            135,000 L",
+      "= used at taps             0 L",
+      "+ flushed                  0 L",
+      "+ drained for works        0 L",
+      "+ in the tank        135,000 L",
+      "+ in the pipes             0 L",
+    ]
+}
+
 test "Ctrl-C isn't a success" {
   run_as_written()
   Stdin.after(1s, "\x03")

@@ -1,4 +1,4 @@
-import ./desk { left, one_street, shift_tab, shows }
+import ./desk { kept_sample, left, one_street, shift_tab, shows, to_the_tank }
 import ./street { Plan }
 
 test "Tab goes through a street's settings, and - and + change them" {
@@ -36,4 +36,19 @@ test "the tank's levels can't cross, and it can't shrink to nothing" {
   expect shows(desk.press("\t" + "+".repeat(30)), "Refill up to - 100% +")
   expect shows(desk.press("-".repeat(30)), "Refill up to - 90% +")
   expect shows(desk.press("\t\t" + "-".repeat(30)), "Refill from - 0% +")
+}
+
+test "the tank's readings leave out a hydrant that has just been opened" {
+  var desk = kept_sample()
+  screen = desk.press(each("", "o") + to_the_tank)
+  expect shows(screen, "Holds 132,430 L") and shows(screen, "Level 88%")
+  expect shows(screen, "Homes draw 46,400 L/day") and shows(screen, "Used up in 2.9 d")
+  expect shows(screen, "Oldest water 2.1 d") and shows(screen, "Pump 600 L/min")
+}
+
+test "a blank sheet's tank is never used up, and its pump is off" {
+  var desk = kept_sample()
+  screen = desk.press("nb ")
+  expect shows(screen, "Homes draw 0 L/day") and shows(screen, "Used up in never")
+  expect shows(screen, "Pump off")
 }

@@ -1,5 +1,5 @@
 import ./clock { day, week }
-import ./desk { down, left, one_street, shows }
+import ./desk { down, flushed_sample, kept_sample, left, one_street, shows }
 import ./sample
 import ./street { Plan }
 
@@ -75,4 +75,20 @@ test "a flag and a large flushed total both fit in the report at 80 columns" {
   flushed = look.liters(desk.app.village.ledger.flushed)
   screen = desk.press("r" + down.repeat(40))
   expect screen.contains("0 L STALE") and screen.count(flushed) == 2
+}
+
+test "dry taps go on showing their last age, and keep their flag" {
+  var desk = kept_sample()
+  desk.press("p")
+  desk.run_to_week(6)
+  screen = desk.press("r")
+  expect shows(screen, "Church St 14 2.9 d - 3.3 d 0 L 0 L")
+  expect shows(screen, "Quarry Rd 2 15.9 d - 16.1 d 0 L 0 L STALE")
+  expect shows(screen, "Homes went short by 517,170 L")
+}
+
+test "a flush is in the past week's column only from the next noon or midnight" {
+  var desk = flushed_sample("Mon 01:00")
+  expect shows(desk.press("r"), "Quarry Rd 2 5.1 d 16.1 d 16.1 d 0 L 10,000 L")
+  expect shows(desk.run_to("Mon 12:00"), "Quarry Rd 2 5.6 d 16.1 d 16.1 d 10,000 L 10,000 L")
 }

@@ -33,6 +33,18 @@ test "three remedies are compared from the same kept village" {
   expect shows(screen, "3 50 mm 10 min never 7.4 d 19% 0 L")
 }
 
+test "a rarer routine costs more if more of its flushes fall in the last four weeks" {
+  var desk = kept_sample()
+  desk.press(shift_tab + "+".repeat(16))
+  desk.trial()
+  desk.press("c+")
+  screen = desk.trial()
+  expect shows(screen, "1 60% 90% 2 41,050 L 4% 10,000 L 0 L")
+  expect shows(screen, "2 60% 90% 2 40,480 L 4% 20,000 L 0 L")
+  expect shows(screen, "1 150 mm 10 min every 16 d 15.9 d 84% 10,000 L")
+  expect shows(screen, "2 150 mm 10 min every 17 d 16.1 d 81% 20,000 L")
+}
+
 test "in a trial, one flush wears off, and an open hydrant stays open" {
   var desk = kept_sample()
   desk.press("f")
