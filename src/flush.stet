@@ -25,6 +25,9 @@ pub data Flush { age_before: Size?, liters: Size = 0, outcome: Outcome = :runnin
 // Its outcome is still open, and time is counting toward it.
 pub spec fn Flush.awaits_taps(self) -> Bool { @outcome is :untested(_) | :holding(_, _) }
 
+// Only an older file has such a flush, from when every opening of a hydrant replaced the last one.
+pub fn Flush.ended_without_water(self) -> Bool { @liters == 0 and @outcome is not :running }
+
 pub fn Flush.note_taps(edit self, age: Size, is_stale: Bool, now: Minute) {
   match @outcome {
     :untested(shut_at) => @outcome = if is_stale {

@@ -2,10 +2,8 @@
 import extra/term_ui as ui
 import extra/tui { Style }
 import ./app { App }
-import ./clock { Minute, day }
-import ./flush { Flush }
+import ./clock { day }
 import ./look
-import ./record { Record }
 import ./setting { StreetSetting, TankSetting }
 import ./tank { Tank }
 import ./village { Village }
@@ -69,58 +67,6 @@ fn tank_lines(app: App) {
 pub fn pump_state(tank: Tank) -> Text {
   if not tank.has_power { return "no power" }
   if tank.last_delivery() > 0 { "{look.liters(tank.last_delivery())}/min" } else { "off" }
-}
-
-// Says in one line what the selected street's last flush achieved.
-pub fn flush_line(app: App) {
-  :end_of(at) = app.cursor else return ui.label(
-    "The pump fills the tank with new water, which leaves in the order it came.",
-    style: look.muted,
-  )
-  street = app.village.streets[at]
-  if flush_text(street.record, app.village.now) is some(text) { return ui.label(text) }
-
-  liters = app.village.hydrant_flow(at) * street.plan.flush_minutes
-  ui.label(
-    "Never flushed. Press f to throw away up to {look.liters(liters)}, and see what that buys.",
-    style: look.muted,
-  )
-}
-
-// Returns none if the street has never been flushed.
-pub fn flush_text(record: Record, now: Minute) -> Text? {
-  if record.opening is some(opening) {
-    return describe(Flush { age_before: opening.age_before }, now)
-  }
-
-  flush = try record.last_flush
-  if flush.liters > 0 or flush.outcome is :running { return describe(flush, now) }
-
-  // In an older file, an opening that gave no water may have taken the last flush's place.
-  if record.flushed_liters > 0 { "No verdict was kept on its last flush." } else { none }
-}
-
-fn describe(flush: Flush, now: Minute) -> Text {
-  liters = look.liters(flush.liters)
-  change = "Last flush: {liters}. Taps {look.days_if_any(flush.age_before)} →"
-  match flush.outcome {
-    :running => "Flushing: {liters} thrown away so far."
-    :untested(_) => "Last flush: {liters}. No tap has run since."
-    :still_stale(age) => "{change} {look.days(age)}, which is stale."
-    :holding(age, shut_at) =>
-      "{change} {look.days(age)}, and not stale {look.days(now - shut_at)} later."
-    :wore_off(age, lasted) => "{change} {look.days(age)}, but stale {look.days(lasted)} later."
-    :out_of_use(some(age)) => "{change} {look.days(age)}, and then out of use."
-    :out_of_use(none) => "Last flush: {liters}. No tap was in use to show what it bought."
-    :interrupted(some(age), :pipe_changed) =>
-      "{change} {look.days(age)}, and then a pipe was changed."
-    :interrupted(some(age), :tank_ran_dry) =>
-      "{change} {look.days(age)}, and then the tank ran dry."
-    :interrupted(none, :pipe_changed) =>
-      "Last flush: {liters}. A pipe was changed before it could be judged."
-    :interrupted(none, :tank_ran_dry) =>
-      "Last flush: {liters}. The tank ran dry before it could be judged."
-  }
 }
 
 // How long the homes take to draw this much.

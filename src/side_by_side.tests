@@ -1,5 +1,6 @@
 // Does the same works to the real village and the plain one, and compares every liter and figure.
 import ./clock { day, hour }
+import ./flush_line
 import ./grid { Direction }
 import ./history { History }
 import ./mains { Junction }
@@ -111,7 +112,7 @@ fn Pair.compare(self) {
     expect street.record.oldest_age == oldest_age(plain.log)
     expect street.record.flushed_liters == flushed(plain.log)
     @compare_past_week(street.record.history, plain.log)
-    expect panel.flush_text(street.record, @real.now) == plain.flush_line(@plain.now)
+    expect flush_line.of(street.record, @real.now) == plain.flush_line(@plain.now)
     expect panel.hydrant_reading(@real, at) == @plain.hydrant_reading(plain)
   }
 

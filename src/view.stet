@@ -4,6 +4,7 @@ import extra/tui { Key, Run, Style }
 import ./app { App }
 import ./chart
 import ./comparison
+import ./flush_line
 import ./grid { Direction }
 import ./look { Band }
 import ./map
@@ -57,7 +58,7 @@ fn map_page(edit app: App) {
 
   if app.notice.is_empty() { legend() } else { ui.label(app.notice, style: notice_style) }
   age_chart(app)
-  panel.flush_line(app)
+  flush_line.show(app)
   key_line([
     ("←↑↓→", "move"),
     ("wasd", "lay pipe"),

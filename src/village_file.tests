@@ -1,6 +1,6 @@
 import system { FakeDisk }
 import ./clock { hour, week }
-import ./panel
+import ./flush_line
 import ./sample
 import ./street { Plan }
 import ./tank { Levels }
@@ -57,7 +57,7 @@ test "an older file's flush of 0 liters isn't shown as a flush, and can be kept 
   var reopened = decode(with_checksum(line))
   reopened.set_hydrant(1, :shut)
   expect reopened.streets[1..].all(street => street.record.last_flush?.liters == 0)
-  expect reopened.streets[1..].map(street => panel.flush_text(street.record, reopened.now))
+  expect reopened.streets[1..].map(street => flush_line.of(street.record, reopened.now))
     == ["No verdict was kept on its last flush.", none]
   expect decode(encode(reopened)) == reopened
 }
