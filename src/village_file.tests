@@ -1,6 +1,7 @@
 import system { FakeDisk }
 import ./clock { hour, week }
 import ./flush_line
+import ./panel
 import ./sample
 import ./street { Plan }
 import ./tank { Levels }
@@ -21,8 +22,60 @@ fn small() -> Village {
 // The first version that kept villages wrote this for `small()`. Don't write it again.
 const first_file: [u8] = embed "two_streets.village"
 
+// Returns the file with these replacements, and a checksum that fits them.
+fn altered(file: [u8], changes: [(Str, Str)]) -> Text {
+  var line = file.cut('\n').0.utf8_lossy()
+  for (before, after) in changes {
+    expect line.count(before) == 1
+    line = line.replace(before, after)
+  }
+
+  with_checksum(line)
+}
+
+fn forged(changes: [(Str, Str)]) -> Text { altered(encode(small()), changes) }
+
 test "a file from the first version still opens, with power" {
   expect decode(first_file) == small() and decode(first_file).tank.has_power
+}
+
+test "an older file's flush keeps its verdict, or its reason for having none" {
+  (outcome, words) = each(
+    (`"untested":1`, "No tap has run since."),
+    (`"still_stale":150`, "Taps - → 0.2 d, which is stale."),
+    (`"holding":[150,1]`, "Taps - → 0.2 d, and not stale 0.6 d later."),
+    (`"wore_off":[150,1]`, "Taps - → 0.2 d, but stale 0.1 d later."),
+    (`"out_of_use":150`, "Taps - → 0.2 d, and then out of use."),
+    (`"out_of_use":null`, "No tap was in use to show what it bought."),
+    (`"interrupted":[150,"pipe_changed"]`, "Taps - → 0.2 d, and then a pipe was changed."),
+    (`"interrupted":[null,"tank_ran_dry"]`, "The tank ran dry before it could be judged."),
+  )
+  village = decode(altered(first_file, [(`"holding":[1,1]`, outcome)]))
+  expect flush_line.of(village.streets[0].record, village.now) == "Last flush: 44 L. {words}"
+  expect decode(encode(village)) == village
+}
+
+test "an older file's pump keeps its reading" {
+  (pump, reading) = each(
+    (`"is_pumping":false`, "off"),
+    (`"is_pumping":true`, "600 L/min"),
+    (`"is_pumping":true,"has_power":true,"topped_up":0`, "600 L/min"),
+    (`"is_pumping":false,"has_power":true,"topped_up":38`, "38 L/min"),
+    (`"is_pumping":false,"has_power":false,"topped_up":0`, "no power"),
+  )
+  village = decode(altered(first_file, [(`"is_pumping":false`, pump)]))
+  expect panel.pump_state(village.tank) == reading and decode(encode(village)) == village
+}
+
+test "an older file whose tank or flush isn't sound is refused" {
+  change = each(
+    (`"capacity":10000`, `"capacity":7769`),
+    (`"is_pumping":false`, `"is_pumping":true,"has_power":false`),
+    (`"is_pumping":false`, `"topped_up":601`),
+    (`"is_pumping":false`, `"has_power":false,"topped_up":1`),
+    (`"holding":[1,1]`, `"out_of_use":781`),
+  )
+  expect decode(altered(first_file, [change])) fails Flaw.unsound
 }
 
 test "a village that's read back in the middle of a flush runs on as the kept one does" {
@@ -72,17 +125,6 @@ test "a file that's cut short anywhere, or has any one byte changed, is refused"
   }
 
   expect decode(contents + contents) fails Flaw.not_whole
-}
-
-// Returns the small village's file with these replacements, and a checksum that fits them.
-fn forged(changes: [(Str, Str)]) -> Text {
-  var line = json.encode(small())
-  for (before, after) in changes {
-    expect line.count(before) == 1
-    line = line.replace(before, after)
-  }
-
-  with_checksum(line)
 }
 
 test "a pipe that's a liter short is refused, even if the checksum and the balance allow for it" {
