@@ -2,7 +2,7 @@
 import extra/term_ui as ui
 import ./app { App }
 import ./clock { Minute }
-import ./flush { Flush }
+import ./flush { Flush, Interruption }
 import ./look
 import ./record { Record }
 
@@ -46,15 +46,20 @@ fn describe(flush: Flush, now: Minute) -> Text {
     :holding(age, shut_at) =>
       "{change} {look.days(age)}, and not stale {look.days(now - shut_at)} later."
     :wore_off(age, lasted) => "{change} {look.days(age)}, but stale {look.days(lasted)} later."
-    :out_of_use(some(age)) => "{change} {look.days(age)}, and then out of use."
-    :out_of_use(none) => "Last flush: {liters}. No tap was in use to show what it bought."
-    :interrupted(some(age), :pipe_changed) =>
-      "{change} {look.days(age)}, and then a pipe was changed."
-    :interrupted(some(age), :tank_ran_dry) =>
-      "{change} {look.days(age)}, and then the tank ran dry."
-    :interrupted(none, :pipe_changed) =>
-      "Last flush: {liters}. A pipe was changed before it could be judged."
-    :interrupted(none, :tank_ran_dry) =>
-      "Last flush: {liters}. The tank ran dry before it could be judged."
+    :interrupted(some(age), reason) =>
+      "{change} {look.days(age)}, and then {what_followed(reason)}."
+    :interrupted(none, reason) => "Last flush: {liters}. {why_unjudged(reason)}"
   }
+}
+
+table what_followed(reason: Interruption) -> Str {
+  :pipe_changed => "a pipe was changed"
+  :tank_ran_dry => "the tank ran dry"
+  :out_of_use   => "out of use"
+}
+
+table why_unjudged(reason: Interruption) -> Str {
+  :pipe_changed => "A pipe was changed before it could be judged."
+  :tank_ran_dry => "The tank ran dry before it could be judged."
+  :out_of_use   => "No tap was in use to show what it bought."
 }

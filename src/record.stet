@@ -126,7 +126,7 @@ pub fn Record.note_taps_unused(edit self) {
   claim @tap_age is none and not @is_flagged()
 
   @tap_age = none
-  if edit @last_flush is some(flush) { flush.note_taps_unused() }
+  @interrupt_judging(:out_of_use)
 }
 
 pub fn Record.interrupt_judging(edit self, reason: Interruption) {

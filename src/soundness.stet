@@ -118,9 +118,9 @@ fn periods(history: History) -> List<Period> { history.past + [history.current] 
 
 fn is_flush_within(flush: Flush, oldest: Int, now: Minute) -> Bool {
   (flush.age_before else -1) <= oldest and match flush.outcome {
-    :running | :out_of_use(none) | :interrupted(none, _) => true
+    :running | :interrupted(none, _) => true
     :untested(time) => time <= now
-    :still_stale(age) | :out_of_use(some(age)) | :interrupted(some(age), _) => age <= oldest
+    :still_stale(age) | :interrupted(some(age), _) => age <= oldest
     :holding(age, time) | :wore_off(age, time) => age <= oldest and time <= now
   }
 }

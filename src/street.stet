@@ -137,8 +137,13 @@ pub fn Street.set_hydrant(edit self, hydrant: Hydrant, now: Minute) {
   claim @hydrant == hydrant
 
   if @hydrant is :shut and hydrant is not :shut { @record.note_hydrant_opened() }
-  if @hydrant is not :shut and hydrant is :shut { @record.note_hydrant_shut(now) }
-  if @plan.daily_liters() == 0 { @record.note_taps_unused() }
+  if @hydrant is not :shut and hydrant is :shut {
+    @record.note_hydrant_shut(now)
+
+    // Shutting it starts the judging of its flush, which is over at once if no tap is in use.
+    if @plan.daily_liters() == 0 { @record.interrupt_judging(:out_of_use) }
+  }
+
   @hydrant = hydrant
 }
 
