@@ -36,30 +36,51 @@ pub fn VillageFile.open(edit self) -> Village? {
   village
 }
 
-// If this fails, the file is as it was.
+// If this fails, the file is as it was, unless putting it back failed too.
 pub fn VillageFile.save(edit self, village: Village) {
-  contents = Frozen.of(encode(village).into_bytes())
-  _ = decode(contents.value)  // Never replace a file with one that wouldn't open.
-
-  if io.stat(@path) is some(found) and found.kind is not :file { fail Changed {} }
-  before = contents_of(@path)
-  if before is not none {
-    if before == @unconfirmed?.value { @known = @unconfirmed }
-    if before != @known?.value { fail Changed {} }
-  }
-
-  @unconfirmed = contents
-  io.save(@path, contents.value) catch e {
-    // A disk can fail at the last sync, when the file has already been replaced.
-    if before != contents.value and contents_of(@path) == contents.value {
-      if before is some(earlier) { io.save(@path, earlier) } else { io.remove(@path) }
+  contents = Frozen.of(encode_checked(village))
+  before = @read_if_ours()
+  io.save(@path, contents.value) catch save_error {
+    undo_save(@path, before, contents.value) catch undo_error {
+      @unconfirmed = contents
+      fail undo_error
     }
 
-    @unconfirmed = none
-    fail e
+    fail save_error
   }
 
-  @known = @unconfirmed.take()
+  @known = contents
+}
+
+// Fails if the file wouldn't open again, so that it never replaces one that does.
+fn encode_checked(village: Village) -> List<u8> {
+  contents = encode(village).into_bytes()
+  _ = decode(contents)
+  contents
+}
+
+// Returns what the file holds, or none if it's missing, which settles any unconfirmed save. Fails
+// if it isn't this run's to replace.
+fn VillageFile.read_if_ours(edit self) -> List<u8>? {
+  // Look before reading, since reading a named pipe would wait for a writer, and hang the program.
+  if io.stat(@path) is some(found) and found.kind is not :file { fail Changed {} }
+
+  contents = contents_of(@path)
+  if contents is not none and contents != @known?.value {
+    if contents != @unconfirmed?.value { fail Changed {} }
+    @known = @unconfirmed
+  }
+
+  @unconfirmed = none
+  contents
+}
+
+// A disk can fail at a save's last sync, when the file has already been replaced. If so, this puts
+// back what was there before.
+fn undo_save(path: Path, before: List<u8>?, attempted: List<u8>) {
+  was_replaced = before != attempted and contents_of(path) == attempted
+  if not was_replaced { return }
+  if before is some(earlier) { io.save(path, earlier) } else { io.remove(path) }
 }
 
 fn contents_of(path: Path) -> List<u8>? {
