@@ -4,8 +4,9 @@ import ./clock { Minute }
 import ./flush { Flush }
 import ./grid { Direction, Place }
 import ./history { History, Period, period_minutes, periods_kept }
+import ./record { Record }
 import ./street { Street }
-import ./tank { pump_liters_per_minute }
+import ./tank { Tank, pump_liters_per_minute }
 import ./village { Village }
 import ./water { Water }
 
@@ -14,10 +15,10 @@ pub fn is_sound(village: Village) -> Bool {
     and is_on_the_grid(village)
     and is_named_in_order(village)
     and is_water_in_order(village)
-    and village.tank.last_delivery()
-      <= (if village.tank.has_power { pump_liters_per_minute } else { 0 })
+    and is_pump_reading_possible(village.tank)
     and is_history_within(village.tank_history, village.now, village.now)
-    and village.streets.all(street => has_true_record(street, village.now))
+    and village.streets.all(street => understates_nothing(street.record, village.now))
+    and village.streets.all(street => is_hydrant_as_recorded(street))
 }
 
 // Past these, the model's arithmetic would soon overflow.
@@ -90,17 +91,27 @@ fn oldest_in_order(water: Water, inlet: Minute) -> Minute? {
   if times.is_sorted() { times[0] } else { none }
 }
 
-// The report doesn't understate what the street's chart or its last flush shows.
-fn has_true_record(street: Street, now: Minute) -> Bool {
-  record = street.record
+// The pump gives no more than its rate, and nothing without power.
+fn is_pump_reading_possible(tank: Tank) -> Bool {
+  tank.last_delivery() <= if tank.has_power { pump_liters_per_minute } else { 0 }
+}
+
+// An open hydrant has an opening until it gives water, and a running flush from then on. A shut one
+// has neither.
+fn is_hydrant_as_recorded(street: Street) -> Bool {
+  is_opening = street.record.opening is not none
+  is_flushing = street.record.last_flush?.outcome is some(:running)
+  if street.hydrant is :shut { not (is_opening or is_flushing) } else { is_opening != is_flushing }
+}
+
+// The report's oldest age and flushed total are no less than what the street's chart, its hydrant
+// or its last flush shows, and no age or time is more than the clock allows.
+fn understates_nothing(record: Record, now: Minute) -> Bool {
   oldest = record.oldest_age else -1
-  is_flushing = record.last_flush is some(flush) and flush.outcome is :running
   oldest <= now
     and is_history_within(record.history, oldest, now)
     and periods(record.history).sum(period => i128(period.flushed_liters)) <= record.flushed_liters
     and (record.hydrant_liters else 0) <= record.flushed_liters
-    and is_flushing == (street.hydrant is not :shut and record.opening is none)
-    and (record.opening is none or street.hydrant is not :shut)
     and (record.opening?.age_before else -1) <= oldest
     and if record.last_flush is some(last) {
       last.liters <= record.flushed_liters and is_flush_within(last, oldest, now)
