@@ -16,8 +16,8 @@ pub type Tank {
   pub readonly water: Water,
   pub readonly is_pumping: Bool = false,
   pub readonly has_power: Bool = true,
-  // The liters that finished a refill, if the latest minute did that.
-  pub readonly topped_up: Size = 0,
+  // The liters that finished a refill, if the latest minute did that. Read it by `last_delivery`.
+  topped_up: Size = 0,
 }
   // The tank never overflows.
   claim @water.liters <= @capacity
@@ -71,6 +71,10 @@ pub fn Tank.refill(edit self, now: Minute) -> Size {
 }
 
 // Returns what the pump gave in the latest minute, apart from works, or 0 if it's been cut since.
+//
+// A refill only goes on after a minute at the full rate, as `has_pumped` says, so just its last
+// minute needs a figure of its own. Older files have no figure for the other minutes, and this way
+// no file can have one that disagrees with `is_pumping`.
 pub fn Tank.last_delivery(self) -> Size {
   if @is_pumping { pump_liters_per_minute } else { @topped_up }
 }
