@@ -1,5 +1,6 @@
 // The report: the oldest water that each street was given, what was thrown away to freshen it, and
 // where every liter went. The same lines go on the screen, and to the terminal after a quit.
+import ./columns { line_up }
 import ./look { days_if_any, liters }
 import ./street { Street }
 import ./village { Village }
@@ -19,7 +20,7 @@ const headings: List<List<Text>> = [
 ]
 
 pub fn of(village: Village) -> Report {
-  rows = line_up(headings + village.streets.map(street => cells(street)))
+  rows = line_up(headings + village.streets.map(street => cells(street)), row_columns)
   var lines = List<Line>()
   for at, street in village.streets {
     is_flagged = street.record.is_flagged()
@@ -28,7 +29,7 @@ pub fn of(village: Village) -> Report {
   }
 
   lines.push(Line { text: "" })
-  for text in line_up(balance(village)) { lines.push(Line { text }) }
+  for text in line_up(balance(village), row_columns) { lines.push(Line { text }) }
   Report { headings: copy rows[..headings.size], lines }
 }
 
@@ -64,16 +65,4 @@ fn balance(village: Village) -> List<List<Text>> {
   rows.push(["+ in the pipes", liters(village.mains.liters())])
   if ledger.unmet > 0 { rows.push(["Homes went short by", liters(ledger.unmet)]) }
   rows
-}
-
-// Puts the first column on the left and the others on the right, each as wide as its widest cell.
-// They're two spaces apart, or one if that would push a flag off the screen.
-pub fn line_up(rows: [List<Text>]) -> List<Text> {
-  widths = List.filled_by(rows[0].size, column => rows.map(row => row[column].size).max() else 0)
-  gap = if widths.sum() + 2 * (widths.size - 1) <= row_columns { 2 } else { 1 }
-  rows.map(row => {
-    var text = row[0].pad_end(widths[0])
-    for column in 1..row.size { text.add(row[column].pad_start(widths[column] + gap)) }
-    text
-  })
 }

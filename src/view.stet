@@ -3,13 +3,13 @@ import extra/term_ui as ui
 import extra/tui { Key, Run, Style }
 import ./app { App }
 import ./chart
-import ./comparison
+import ./comparison { Table }
 import ./flush_line
 import ./grid { Direction }
 import ./look { Band }
 import ./map
 import ./panel
-import ./report { Report }
+import ./report
 import ./sample
 import ./trial { trial_minutes }
 
@@ -114,13 +114,11 @@ fn trials_page(edit app: App) {
   if ui.is_pressed(:char('c')) or ui.is_pressed(:escape) { app.page = :map }
 }
 
-fn trials_table(shown: Report) {
+fn trials_table(shown: Table) {
   ui.column(() => {
-    for at, heading in shown.headings {
-      ui.label(heading, style: if at == 0 { look.strong } else { look.muted })
-    }
-
-    for line in shown.lines { ui.label(line.text) }
+    ui.label(shown.title, style: look.strong)
+    for heading in shown.headings { ui.label(heading, style: look.muted) }
+    for row in shown.rows { ui.label(row) }
   })
 }
 
