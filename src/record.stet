@@ -5,7 +5,8 @@ import ./flush { Flush, Interruption }
 import ./history { History }
 import ./water { Water }
 
-// Water that's older than this is stale. Ages are in minutes.
+// Water that's older than this is stale. Ages are in minutes. Claims write `7 * 24 * 60` and don't
+// use this, so that a slip here or in `day` fails their proofs, instead of changing what they say.
 pub const stale_age = 7 * day
 
 // A hydrant is open, and hasn't given any water yet. The taps had this age when it was opened.
@@ -59,10 +60,13 @@ pub fn Record.new() -> Record {
 
 pub fn Record.is_flagged(self) -> Bool { @tap_age is some(age) and age > stale_age }
 
-// The taps gave liters that were pumped at these times, and the ages and the flag follow from them.
+// The taps gave liters that were pumped at these times. The oldest of them sets the age at the taps
+// and the flag, and may raise the oldest age. If there were none, all three stay as they were.
 pub spec fn has_noted(before: Record, after: Record, liters: [Int], now: Minute) -> Bool {
   if liters.size == 0 {
-    return after.tap_age == before.tap_age and after.oldest_age == before.oldest_age
+    return after.tap_age == before.tap_age
+      and after.oldest_age == before.oldest_age
+      and after.is_flagged() == before.is_flagged()
   }
 
   age = after.tap_age else return false
@@ -74,19 +78,9 @@ pub spec fn has_noted(before: Record, after: Record, liters: [Int], now: Minute)
 
 pub fn Record.note_taps(edit self, water: Water, now: Minute) {
   claim has_noted(old self, self, water.each_liter(), now)
+
+  // A dry minute leaves the chart and the last flush alone too, which `has_noted` doesn't cover.
   claim if water.liters == 0 { identical(self, old self) }
-  claim if water.liters > 0 {
-    @is_flagged() == any pumped_at in water.each_liter() { now - pumped_at > 7 * 24 * 60 }
-  }
-
-  // The oldest age is that of a real liter, and no liter was older.
-  claim every pumped_at in water.each_liter() {
-    @oldest_age is some(age) and now - pumped_at <= age
-  }
-
-  claim if old @oldest_age is some(before) { @oldest_age is some(age) and before <= age }
-  claim @oldest_age == old @oldest_age
-    or (@oldest_age is some(age) and water.each_liter().has(now - age))
 
   pumped_at = water.oldest() else return
   age: Size = now - pumped_at

@@ -188,12 +188,6 @@ pub fn Street.receive(edit self, take water: Water, tap_liters: Size, now: Minut
   proved require if @plan.uses_no_water() { tap_liters == 0 }
   claim @record.flushed_liters == old @record.flushed_liters + (old water).liters - tap_liters
   claim has_noted(old @record, @record, (old water).each_liter()[..tap_liters], now)
-  claim if tap_liters == 0 { @record.is_flagged() == (old self).record.is_flagged() }
-  claim if tap_liters > 0 {
-    @record.is_flagged()
-      == any pumped_at in (old water).each_liter()[..tap_liters] { now - pumped_at > 7 * 24 * 60 }
-  }
-
   claim @hydrant == a_minute_on(old @hydrant)
   claim result.counts((old water).each_liter()[..tap_liters], now)
   claim result.flushed_liters == (old water).liters - tap_liters

@@ -12,7 +12,8 @@ pub data Tally {
   flushed_liters: Size = 0,
 }
 
-// It's true to a minute in which the taps gave liters that were pumped at these times.
+// It's true to a minute in which the taps gave liters that were pumped at these times. It spells
+// out seven days, so that it checks `stale_age` too.
 pub spec fn Tally.counts(self, liters: [Int], now: Minute) -> Bool {
   @tap_liters == liters.size
     and @stale_liters == liters.count(pumped_at => pumped_at < now - 7 * 24 * 60)
