@@ -1,6 +1,6 @@
 // A slow village that keeps every liter by itself, as the minute it was pumped, and moves one at a
-// time. It's written from NOTES.md, with its own numbers. The only working that it shares with the
-// real village is the daily pattern of use, so don't have it call any more.
+// time. It's written from README.md and NOTES.md, with its own numbers. The only working that it
+// shares with the real village is the daily pattern of use, so don't have it call any more.
 import math { pi }
 import ./demand
 import ./grid { Place }
